@@ -1,0 +1,29 @@
+// One glass, and the pitch that it rings at.
+import ./note { Note }
+
+pub table Shape | title: Str | capacity: Int | empty_pitch: Note {
+  flute         | "flute"    | 3             | :d6
+  coupe         | "coupe"    | 4             | :b5
+  goblet        | "goblet"   | 5             | :g5
+}
+
+// Row 0 is the top shelf. The shelves are staggered, so neighbors on one are two columns apart.
+pub data Place { row: Int, column: Int }
+
+pub data Glass { place: Place, shape: Shape, measures: Int, is_conductors: Bool = false }
+  where 0 <= measures <= shape.capacity
+
+// The puzzle, the labels and the sound of a tap all get a glass's pitch from here.
+pub fn Glass.pitch(self) -> Note {
+  // Each measure lowers it by one step of the scale.
+  claim Int(result) == Int(@shape.empty_pitch) - @measures
+
+  Note.all[Int(@shape.empty_pitch) - @measures]
+}
+
+pub proof fn fuller_or_larger_rings_lower(a: Glass, b: Glass) {
+  claim if a.shape == b.shape and a.measures > b.measures { Int(a.pitch()) < Int(b.pitch()) }
+  claim if a.shape.capacity > b.shape.capacity and a.measures == b.measures {
+    Int(a.pitch()) < Int(b.pitch())
+  }
+}
