@@ -21,6 +21,9 @@ pub fn Glass.pitch(self) -> Note {
   Note.all[Int(@shape.empty_pitch) - @measures]
 }
 
+// A glass apart from what's in it.
+pub fn Glass.emptied(self) -> Glass { Glass { ..self, measures: 0 } }
+
 pub proof fn fuller_or_larger_rings_lower(a: Glass, b: Glass) {
   claim if a.shape == b.shape and a.measures > b.measures { Int(a.pitch()) < Int(b.pitch()) }
   claim if a.shape.capacity > b.shape.capacity and a.measures == b.measures {
