@@ -67,12 +67,17 @@ fn catch_streams(place: Place, edit falling: List<Stream>, edit pours: List<Pour
   caught
 }
 
+// Whether this tower has just the glasses of `before` that didn't ring at `note`, in their places.
+pub spec fn Tower.is_left_by(self, before: Tower, note: Note) -> Bool {
+  @glasses.map(glass => glass.emptied())
+    == before.glasses.filter(glass => glass.pitch() != note).map(glass => glass.emptied())
+}
+
 // Bursts every glass that rings at `note`, and lets the drink settle.
 pub fn Tower.wave(self, note: Note) -> Wave {
   // A glass breaks if its pitch is the note, and every other glass stays where it stood.
   claim result.broken == @glasses.filter(glass => glass.pitch() == note)
-  claim result.after.glasses.map(glass => glass.emptied())
-    == @glasses.filter(glass => glass.pitch() != note).map(glass => glass.emptied())
+  claim result.after.is_left_by(self, note)
 
   // Every measure ends up in a glass or on the floor, and none comes back up from the floor.
   claim result.after.all_drink() == @all_drink()

@@ -1,0 +1,93 @@
+// One attempt at a tower. The page can change a tower only through the methods here.
+import ./note { Note, vocal_range }
+import ./tower { Tower }
+
+// `drowned` means that a glass has sunk below her range, from where nothing can bring it back.
+pub type Outcome = unfinished | cleared | disgraced | drowned
+
+// A note that she sang, and how many glasses it broke.
+pub data Breath { note: Note, shattered: Int = 0 }
+
+// `held` is the breath that she's singing now, and `aria` has those that are over. `served` is how
+// much drink there was to begin with.
+pub type Performance {
+  pub readonly tower: Tower,
+  pub readonly served: Int,
+  pub readonly aria: List<Breath> = [],
+  pub readonly held: Breath? = none,
+}
+  // Every measure is in a glass or on the floor.
+  claim @tower.all_drink() == @served
+  // She holds a note only while there's a glass for it to break.
+  claim if @held is some(breath) { @tower.rings_at(breath.note) }
+
+pub fn Performance.new(tower: Tower) -> Performance {
+  Performance { tower, served: tower.in_glasses() + tower.floor }
+}
+
+pub fn Performance.outcome(self) -> Outcome {
+  // Nobody wins by breaking the conductor's glass, or with another left standing.
+  claim (result == :cleared)
+    == (@tower.glasses.size > 0 and every glass in @tower.glasses { glass.is_conductors })
+
+  glasses = @tower.glasses
+  if not glasses.any(glass => glass.is_conductors) { return :disgraced }
+  if glasses.all(glass => glass.is_conductors) { return :cleared }
+  if glasses.any(glass => not glass.is_conductors and glass.pitch().is_too_low()) {
+    return :drowned
+  }
+
+  :unfinished
+}
+
+pub fn Performance.can_sing(self) -> Bool { @held is none and @outcome() == :unfinished }
+
+// Starts a breath, or returns false. A note that would break nothing doesn't cost one.
+pub fn Performance.begin(edit self, note: Note) -> Bool {
+  claim result == old (@can_sing() and vocal_range.has(note) and @tower.rings_at(note))
+  claim if result { @held == Breath { note } } else { @held == old @held }
+  claim identical(@tower, old @tower) and @aria == old @aria
+
+  if not (@can_sing() and vocal_range.has(note) and @tower.rings_at(note)) { return false }
+  @held = Breath { note }
+  true
+}
+
+// Holds the note for one more wave, and ends the breath if no glass has fallen onto it.
+pub fn Performance.sustain(edit self) {
+  // Exactly the glasses that are at the held note break, and none does while she's silent.
+  claim match old @held {
+    some(breath) => @tower.is_left_by(old @tower, breath.note)
+    none => identical(self, old self)
+  }
+
+  // She keeps to the same note, for just as long as some glass rings at it.
+  claim if old @held is some(breath) {
+    if @held is some(still) { still.note == breath.note } else { not @tower.rings_at(breath.note) }
+  }
+
+  var breath = @held else return
+  wave = @tower.wave(breath.note)
+  breath.shattered += wave.broken.size
+  @tower = wave.after
+  if @tower.rings_at(breath.note) {
+    @held = breath
+  } else {
+    @held = none
+    @aria.push(breath)
+  }
+}
+
+// Sings a whole breath at once.
+pub fn Performance.sing(edit self, note: Note) -> Bool {
+  claim terminates
+
+  if not @begin(note) { return false }
+  while @held is not none {
+    decreases @tower.glasses.size
+
+    @sustain()
+  }
+
+  true
+}
