@@ -1,0 +1,24 @@
+// Finds the fewest breaths that clear a tower.
+import ./glass { Glass }
+import ./note { Note, vocal_range }
+import ./performance { Performance }
+import ./tower { Tower }
+
+// Returns none if no notes will clear it. The search is breadth first, and it's quick because every
+// breath breaks a glass: even a large tower has only a thousand or so positions.
+pub fn shortest_aria(tower: Tower) -> List<Note>? {
+  var waiting = Deque<Performance>(), seen = Set<List<Glass>>()
+  waiting.push_back(Performance(tower))
+  while waiting.pop_front() is some(performance) {
+    if performance.outcome() == :cleared { return performance.aria.map(breath => breath.note) }
+    for note in vocal_range {
+      var next = performance
+      if next.sing(note) and not seen.has(next.tower.glasses) {
+        seen.add(next.tower.glasses)
+        waiting.push_back(next)
+      }
+    }
+  }
+
+  none
+}
