@@ -1,0 +1,8 @@
+.tower { position: absolute; inset: auto 0 0; width: 100%; height: 100%; overflow: visible; user-select: none; }
+
+.pole { stroke: var(--brass); stroke-width: 5; opacity: 0.3; }
+.rail { stroke: var(--brass); stroke-width: 2.5; }
+.base, .saucer { fill: #b58b42; }
+
+.puddle { fill: #e9b765; opacity: 0.6; transition: scale 0.7s ease-out; }
+.shine { fill: none; stroke: white; stroke-width: 2; stroke-linecap: round; }
