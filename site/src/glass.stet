@@ -1,10 +1,10 @@
 // One glass, and the pitch that it rings at.
 import ./note { Note }
 
-pub table Shape | title: Str | capacity: Int | empty_pitch: Note {
-  flute         | "flute"    | 3             | :d6
-  coupe         | "coupe"    | 4             | :b5
-  goblet        | "goblet"   | 5             | :g5
+pub table Shape | title: Str       | capacity: Int | empty_pitch: Note {
+  flute         | "flute"          | 3             | :d6
+  cocktail      | "cocktail glass" | 4             | :b5
+  goblet        | "goblet"         | 5             | :g5
 }
 
 // Row 0 is the top shelf. The shelves are staggered, so neighbors on one are two columns apart.

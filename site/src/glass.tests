@@ -7,6 +7,6 @@ fn pitches_as_it_fills(shape: Shape) -> Text {
 
 test "each shape runs down the scale as it fills" {
   expect pitches_as_it_fills(:flute) == "D6 C6 B5 A5"
-  expect pitches_as_it_fills(:coupe) == "B5 A5 G5 F5 E5"
+  expect pitches_as_it_fills(:cocktail) == "B5 A5 G5 F5 E5"
   expect pitches_as_it_fills(:goblet) == "G5 F5 E5 D5 C5 B4"
 }

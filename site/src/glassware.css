@@ -4,7 +4,7 @@
 .glint { fill: none; stroke: white; stroke-width: 2.2; stroke-linecap: round; opacity: 0.55; }
 
 .inside-flute { clip-path: url(#bowl-flute); }
-.inside-coupe { clip-path: url(#bowl-coupe); }
+.inside-cocktail { clip-path: url(#bowl-cocktail); }
 .inside-goblet { clip-path: url(#bowl-goblet); }
 
 .drink { fill: var(--note); transition: translate 0.3s ease-out, fill 0.3s; }

@@ -6,15 +6,15 @@ const bowl_bottom = -31
 const brim = -79
 
 table bowl(shape: Shape) -> Str {
-  :flute  => "M-11 -84 C-14 -62 -14 -38 0 -31 C14 -38 14 -62 11 -84 Z"
-  :coupe  => "M-33 -84 C-30 -62 -12 -48 0 -31 C12 -48 30 -62 33 -84 Z"
-  :goblet => "M-26 -84 C-42 -56 -30 -31 0 -31 C30 -31 42 -56 26 -84 Z"
+  :flute    => "M-11 -84 C-14 -62 -14 -38 0 -31 C14 -38 14 -62 11 -84 Z"
+  :cocktail => "M-33 -84 C-30 -62 -12 -48 0 -31 C12 -48 30 -62 33 -84 Z"
+  :goblet   => "M-26 -84 C-42 -56 -30 -31 0 -31 C30 -31 42 -56 26 -84 Z"
 }
 
 table glint(shape: Shape) -> Str {
-  :flute  => "M-7 -78 Q-9 -62 -7 -50"
-  :coupe  => "M-27 -79 Q-24 -68 -17 -59"
-  :goblet => "M-24 -77 Q-31 -60 -25 -47"
+  :flute    => "M-7 -78 Q-9 -62 -7 -50"
+  :cocktail => "M-27 -79 Q-24 -68 -17 -59"
+  :goblet   => "M-24 -77 Q-31 -60 -25 -47"
 }
 
 // How high the drink stands when the glass holds this many measures.

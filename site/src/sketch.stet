@@ -3,7 +3,7 @@ import ./glass { Glass, Place, Shape }
 import ./tower { Tower }
 
 // Each line is a shelf, and two characters make a column. "g3" is a goblet that holds three
-// measures, "c" is a coupe and "f" a flute, and a "*" follows the conductor's.
+// measures, "c" is a cocktail glass and "f" a flute, and a "*" follows the conductor's.
 pub fn sketch(picture: Str) -> Tower {
   var glasses = List<Glass>()
   for row, line in picture.lines() {
@@ -24,13 +24,13 @@ pub fn sketch(picture: Str) -> Tower {
 
 table shape_for(letter: u8) -> Shape? {
   'f'  => :flute
-  'c'  => :coupe
+  'c'  => :cocktail
   'g'  => :goblet
   else => none
 }
 
 expect sketch("  c4\ng0* f2").glasses == [
-  Glass { place: Place { row: 0, column: 1 }, shape: :coupe, measures: 4 },
+  Glass { place: Place { row: 0, column: 1 }, shape: :cocktail, measures: 4 },
   Glass { place: Place { row: 1, column: 0 }, shape: :goblet, measures: 0, is_conductors: true },
   Glass { place: Place { row: 1, column: 2 }, shape: :flute, measures: 2 },
 ]
