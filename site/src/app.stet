@@ -1,17 +1,19 @@
 // A puzzle in which a soprano shatters a tower of glasses, in as few breaths as she can.
+import icons { Icon }
 import ./keyboard { Keyboard }
 import ./show
 import ./stand { Stand }
+import ./surtitles { Surtitle }
 
 view Page() {
   <main class="dark">
     <header><h1>"The Soprano " <em>"and the"</em> " Glasses"</h1></header>
     <section class="stage">
-      <p class="surtitle" role="status">{show.scene.advice}</p>
+      <Surtitle/>
       <div class="center"><Stand/></div>
       <Tally/>
     </section>
-    <footer><Keyboard/></footer>
+    <footer><Keyboard/><Moves/></footer>
   </main>
 }
 
@@ -21,4 +23,17 @@ view Tally() {
   <p class="tally">
     "{show.performance.served} measures: {@tower.in_glasses()} in glasses, {@tower.floor} on the floor"
   </p>
+}
+
+view Moves() {
+  live is_lost = show.performance.outcome() is :disgraced | :drowned
+
+  <div class="moves">
+    <button class.primary={@is_lost} disabled={not show.can_undo} on.click={show.take_back()}>
+      <Icon name={icons.undo_2}/>"Undo"
+    </button>
+    <button disabled={not show.can_undo} on.click={show.start_over()}>
+      <Icon name={icons.rotate_ccw}/>"Start over"
+    </button>
+  </div>
 }

@@ -1,5 +1,5 @@
-import test_tabs { css, open_tab }
-import ./helpers { tags, tally }
+import test_tabs { css, open_tab, wait }
+import ./helpers { sing, surtitle, tags, tally }
 
 with test_tabs
 
@@ -13,7 +13,53 @@ test "the first scene shows each glass's note, and a dot for it on that key" {
 
 test "one note clears the first scene" {
   tab = open_tab("/")
-  tab.click("Sing E5")
+  sing(tab, "E5")
+  expect surtitle(tab) == "The tower is cleared in 1 breath!"
   expect tags(tab) == "A5"
   expect tally(tab) == "11 measures: 3 in glasses, 8 on the floor"
+}
+
+test "a chain plays out a wave at a time" {
+  tab = open_tab("/")
+  tab.click("Sing E5")
+  expect surtitle(tab) == "She sings E5…" and tab.count(css(".trembling")) == 1
+  wait(700ms)
+  expect tags(tab) == "F5 F5 F5 A5 C6" and tab.count(css(".stream")) == 2
+  wait(500ms)
+  expect tags(tab) == "E5 E5 F5 A5 C6" and tab.count(css(".trembling")) == 2
+  expect surtitle(tab) == "She holds E5… 1 glass, and counting…"
+}
+
+test "other keys do nothing while she holds a note" {
+  tab = open_tab("/")
+  tab.double_click("Sing E5")
+  tab.press_in("Sing C6", "enter")
+  wait(10s)
+  expect surtitle(tab) == "The tower is cleared in 1 breath!"
+}
+
+test "a breath can be taken back at any point, and stays taken back" {
+  tab = open_tab("/")
+  tab.click("Sing E5")
+  wait(each(100ms, 700ms, 1200ms, 1800ms, 10s))
+  tab.click(each("Undo", "Start over"))
+  wait(10s)
+  expect tags(tab) == "E5 F5 F5 F5 A5 C6" and tab.is_disabled("Undo")
+  expect tally(tab) == "11 measures: 11 in glasses, 0 on the floor"
+}
+
+test "a note that no glass rings is free" {
+  tab = open_tab("/")
+  sing(tab, "C5")
+  expect surtitle(tab) == "No glass rings C5, so that was only a warm-up. It cost no breath."
+  expect tab.is_disabled("Undo")
+}
+
+test "breaking the conductor's glass stops the show, and Undo takes back just that breath" {
+  tab = open_tab("/")
+  sing(tab, "A5 C6")
+  expect surtitle(tab) == "That was the conductor’s glass! Undo the breath, or start over."
+  expect tab.is_disabled("Sing E5")
+  tab.click("Undo")
+  expect tags(tab) == "E5 F5 F5 F5 C6" and surtitle(tab) == "A5 shattered 1 glass. 4 to go."
 }

@@ -1,7 +1,17 @@
 // Ways for the page tests to play the game and read the page.
-import test_tabs { BrowserTab, css }
+import test_tabs { BrowserTab, css, wait }
 
 // The notes on the glasses' tags, from the top shelf down.
 pub fn tags(tab: BrowserTab) -> Text { tab.texts(css(".glass text")).join(" ") }
 
 pub fn tally(tab: BrowserTab) -> Text { tab.texts(css(".tally")).join("") }
+
+pub fn surtitle(tab: BrowserTab) -> Text { tab.texts(css(".surtitle")).join("") }
+
+// Sings notes such as "E5 C6", and waits for each breath to end.
+pub fn sing(tab: BrowserTab, notes: Str) {
+  for note in notes.words() {
+    tab.click("Sing {note}")
+    wait(10s)
+  }
+}

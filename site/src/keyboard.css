@@ -17,6 +17,9 @@
   transition: translate 0.1s, box-shadow 0.1s, opacity 0.2s;
 }
 
+.key[aria-disabled="true"] { opacity: 0.45; }
+.key:active, .key.held { opacity: 1; translate: 0 4px; box-shadow: 0 0 22px var(--note); }
+
 .name { padding: 0.2rem 0; background: var(--note); font-size: 1.35rem; font-weight: 800; text-align: center; }
 .name small { color: inherit; font-size: 0.7em; }
 

@@ -15,6 +15,8 @@ view Key(note: Note) {
   <button
     class="plain key note-{note.name}"
     aria-label="Sing {note.label()}"
+    class.held={show.held_note == note}
+    aria-disabled={not show.performance.can_sing()}
     on.click={show.sing(note)}
   >
     <span class="dots">

@@ -6,3 +6,11 @@
 
 .puddle { fill: #e9b765; opacity: 0.6; transition: scale 0.7s ease-out; }
 .shine { fill: none; stroke: white; stroke-width: 2; stroke-linecap: round; }
+
+.trembling { animation: tremble 0.09s linear infinite alternate; filter: drop-shadow(0 0 7px white); }
+
+@keyframes tremble { from { rotate: -3deg; } to { rotate: 3deg; } }
+
+@media (prefers-reduced-motion: reduce) {
+  .trembling { animation: none; }
+}

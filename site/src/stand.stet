@@ -2,6 +2,7 @@
 import ./glassware { BowlOutlines, Glassware, describe }
 import ./layout { column_x, move_to, shelf_y }
 import ./show
+import ./spills { Splash }
 import ./tower { Tower }
 
 pub view Stand() {
@@ -23,10 +24,13 @@ pub view Stand() {
       <path class="base" d="M-56 2 Q-8 -4 -4 -28 H4 Q8 -4 56 2 Q0 9 -56 2 Z"/>
     </g>
     <Shelves tower={show.scene.tower}/>
-    for glass in show.performance.tower.glasses key glass.place {
+    for glass in show.standing key glass.place {
       <g class="glass" transform={move_to(glass.place)} role="img" aria-label={describe(glass)}>
-        <Glassware glass={glass}/>
+        <g class.trembling={glass.pitch() == show.held_note}><Glassware glass={glass}/></g>
       </g>
+    }
+    if show.wave is some(wave) {
+      <Splash key={wave.after.glasses.size} wave={wave} floor_y={@floor_y}/>
     }
   </svg>
 }

@@ -1,0 +1,41 @@
+/* The streams are timed to land at show.stet's pour_time. */
+.splash { pointer-events: none; }
+
+.stream {
+  fill: none;
+  stroke: var(--note);
+  stroke-dasharray: 0.8 2;
+  stroke-linecap: round;
+  animation: pour 0.85s ease-in both;
+}
+
+.overflow .stream { animation-delay: 0.35s; animation-duration: 0.5s; }
+
+.amount {
+  fill: white;
+  stroke: var(--night);
+  stroke-width: 4;
+  paint-order: stroke;
+  font-size: 17px;
+  font-weight: 800;
+  text-anchor: middle;
+}
+
+.splash .amount { animation: pop 0.75s 0.3s both; }
+.flash { fill: var(--note); animation: flash 0.35s ease-out both; }
+.shard { fill: #eaf2ff; animation: fly 1s both; }
+.shard.wet { fill: var(--note); }
+
+@keyframes pour { from { stroke-dashoffset: 0.85; } to { stroke-dashoffset: -1.05; } }
+@keyframes pop { 0%, 100% { opacity: 0; } 20%, 80% { opacity: 1; } }
+@keyframes flash { from { opacity: 0.7; scale: 0.5; } to { opacity: 0; scale: 1.5; } }
+
+@keyframes fly {
+  0% { animation-timing-function: cubic-bezier(0.1, 0.8, 0.5, 1); }
+  40% { opacity: 1; translate: var(--x) var(--y); animation-timing-function: ease-in; }
+  100% { opacity: 0; translate: calc(var(--x) * 1.3) calc(var(--y) + 130px); rotate: var(--spin); }
+}
+
+@media (prefers-reduced-motion: reduce) {
+  .shard, .flash { display: none; }
+}
