@@ -4,6 +4,10 @@ import ./keyboard { Keyboard }
 import ./show
 import ./stand { Stand }
 import ./surtitles { Surtitle }
+import ./speakers { Speakers }
+import ./synthesizer { Synthesizer }
+
+with Speakers = Synthesizer {}
 
 view Page() {
   <main class="dark">

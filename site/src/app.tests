@@ -1,7 +1,8 @@
 import test_tabs { css, open_tab, wait }
-import ./helpers { sing, surtitle, tags, tally }
+import ./helpers { Silence, sing, surtitle, tags, tally }
+import ./speakers { Speakers }
 
-with test_tabs
+with test_tabs, Speakers = Silence {}
 
 test "the first scene shows each glass's note, and a dot for it on that key" {
   tab = open_tab("/")

@@ -1,5 +1,13 @@
 // Ways for the page tests to play the game and read the page.
 import test_tabs { BrowserTab, css, wait }
+import ./speakers { Cue, Speakers }
+
+// The real synthesizer needs Chromium, so most tests use this in its place.
+pub data Silence {}
+
+pub Silence is Speakers {
+  fn play(self, _cue: Cue) {}
+}
 
 // The notes on the glasses' tags, from the top shelf down.
 pub fn tags(tab: BrowserTab) -> Text { tab.texts(css(".glass text")).join(" ") }

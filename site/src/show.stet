@@ -1,12 +1,17 @@
 // The state of the game, and the moves that change it.
 import extra/undo
+import ./glass { Glass, Place }
 import ./note { Note }
 import ./performance { Performance }
 import ./scenes { scenes }
+import ./speakers { Speakers }
 import ./tower { Wave }
 
 const ring_time = 450ms
 const pour_time = 600ms
+
+// Something that the player did which changed nothing, but which deserves an answer.
+pub type Remark = tapped(Glass) | warm_up(Note)
 
 pub var scene = scenes[0]
 pub var performance = Performance(scenes[0].tower)
@@ -16,8 +21,9 @@ var history = undo.History<Performance>.new()
 // so the tags and the puzzle change at the same moment.
 pub var wave: Wave? = none
 
-// A note that she's trying, which no glass is tuned to.
-pub var idle_note: Note? = none
+// The note that she's singing, which may be only a warm-up.
+pub var sounding: Note? = none
+pub var remark: Remark? = none
 
 pub live held_note = @performance.held?.note
 pub live can_undo = @history.can_undo()
@@ -26,15 +32,24 @@ pub live standing = @performance.tower.glasses.filter(glass => {
   not (@wave is some(wave) and wave.broken.has(glass))
 })
 
+pub fn tap(place: Place) {
+  glass = @standing.first_where(other => other.place == place) else return
+  @remark = :tapped(glass)
+  Speakers.play(:chime(glass.pitch().hertz))
+}
+
 pub fn sing(note: Note) {
   if not @performance.can_sing() { return }
   hush()
+  @sounding = note
+  Speakers.play(:voice(note.hertz))
+
   before = @performance
   if @performance.begin(note) {
     @history.record(before)
     hold(note)
   } else {
-    @idle_note = note
+    warm_up(note)
   }
 }
 
@@ -43,17 +58,41 @@ action hold(note: Note) {
 
   while @performance.held is not none {
     await sleep(ring_time)
-    @wave = @performance.tower.wave(note)
+    burst = @performance.tower.wave(note)
+    Speakers.play(:crash(note.hertz, burst.broken.size))
+    @wave = burst
     await sleep(pour_time)
     @performance.sustain()
+    @remark = none
   }
+
+  rest()
+  match @performance.outcome() {
+    :unfinished => {}
+    :cleared => Speakers.play(:applause)
+    :disgraced | :drowned => Speakers.play(:groan)
+  }
+}
+
+action warm_up(note: Note) {
+  restart if running
+
+  @remark = :warm_up(note)
+  await sleep(700ms)
+  rest()
+}
+
+fn rest() {
+  if @sounding.take() is not none { Speakers.play(:rest) }
 }
 
 // Stops whatever is playing out, and clears away what it left.
 fn hush() {
   hold.stop()
+  warm_up.stop()
+  rest()
   @wave = none
-  @idle_note = none
+  @remark = none
 }
 
 pub fn take_back() {

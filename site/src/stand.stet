@@ -1,4 +1,5 @@
 // The drawing of the tower, on its brass stand.
+import ./glass { Glass }
 import ./glassware { BowlOutlines, Glassware, describe }
 import ./layout { column_x, move_to, shelf_y }
 import ./show
@@ -25,14 +26,36 @@ pub view Stand() {
     </g>
     <Shelves tower={show.scene.tower}/>
     for glass in show.standing key glass.place {
-      <g class="glass" transform={move_to(glass.place)} role="img" aria-label={describe(glass)}>
-        <g class.trembling={glass.pitch() == show.held_note}><Glassware glass={glass}/></g>
-      </g>
+      <StandingGlass glass={glass}/>
     }
     if show.wave is some(wave) {
       <Splash key={wave.after.glasses.size} wave={wave} floor_y={@floor_y}/>
     }
   </svg>
+}
+
+view StandingGlass(glass: Glass) {
+  var taps = 0
+
+  fn tap() {
+    @taps += 1
+    show.tap(glass.place)
+  }
+
+  <g
+    class="glass"
+    transform={move_to(glass.place)}
+    role="button"
+    tabindex="0"
+    aria-label={describe(glass)}
+    on.click={tap()}
+    on.keydown.enter={tap()}
+    on.keydown.space.prevent={tap()}
+  >
+    <rect class="reach" x="-42" y="-92" width="84" height="96" rx="12"/>
+    if @taps > 0 { <circle key={@taps} class="ripple" cy="-57" r="34"/> }
+    <g class.trembling={glass.pitch() == show.held_note}><Glassware glass={glass}/></g>
+  </g>
 }
 
 view Shelves(tower: Tower) {

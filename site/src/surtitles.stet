@@ -1,4 +1,6 @@
 // The line above the stage, which says what's happening.
+import ./glassware { describe }
+import ./note { Note }
 import ./performance { Performance }
 import ./show
 
@@ -6,10 +8,21 @@ pub view Surtitle() {
   <p class="surtitle" role="status">{@line}</p>
 }
 
-live line = if show.idle_note is some(note) {
-  "No glass rings {note.label()}, so that was only a warm-up. It cost no breath."
-} else {
-  story(show.performance) else show.scene.advice
+live line = match show.remark {
+  some(:tapped(glass)) => "{describe(glass)}{reach(glass.pitch())}."
+  some(:warm_up(note)) =>
+    "No glass rings {note.label()}, so that was only a warm-up. It cost no breath."
+  none => story(show.performance) else show.scene.advice
+}
+
+fn reach(note: Note) -> Str {
+  if note.is_too_high() {
+    ", above her range"
+  } else if note.is_too_low() {
+    ", below her range"
+  } else {
+    ""
+  }
 }
 
 // Returns none until she has sung.

@@ -1,0 +1,57 @@
+import test_tabs { open_tab, wait }
+import ./helpers { Silence, sing, surtitle }
+
+with test_tabs, Speakers = Silence {}
+
+fn heard() -> List<Cue> { Speakers.play.calls.map(call => call.args.cue) }
+
+test "a tap plays and names the note that then breaks the glass" {
+  tab = open_tab("/")
+  tab.click("A cocktail glass with 1 of 4 measures rings A5")
+  expect heard() == [Cue.chime(880.0)]
+  expect surtitle(tab) == "A cocktail glass with 1 of 4 measures rings A5."
+  sing(tab, "A5")
+  expect heard()[1..] == [Cue.voice(880.0), :crash(880.0, 1), :rest]
+}
+
+test "a tap follows a glass as it's retuned, even in the middle of a breath" {
+  tab = open_tab("/")
+  tab.click("Sing F5")
+  wait(700ms)
+  tab.press_in("The conductor’s flute with 1 of 3 measures rings C6", "enter")
+  expect heard().last() == Cue.chime(1046.5)
+  expect surtitle(tab) == "The conductor’s flute with 1 of 3 measures rings C6."
+  wait(400ms)
+  tab.press("space")
+  expect heard().last() == Cue.chime(987.77)
+  expect surtitle(tab) == "The conductor’s flute with 2 of 3 measures rings B5."
+}
+
+test "she holds one note through a whole chain, and then the house applauds" {
+  sing(open_tab("/"), "E5")
+  e5 = 659.26
+  expect heard() == [Cue.voice(e5), :crash(e5, 1), :crash(e5, 2), :crash(e5, 2), :rest, :applause]
+}
+
+test "the brass groans for the conductor's glass" {
+  sing(open_tab("/"), "C6")
+  expect heard().last() == Cue.groan
+}
+
+test "her voice stops when a breath is taken back" {
+  tab = open_tab("/")
+  tab.click("Sing E5")
+  tab.click(each("Undo", "Start over"))
+  wait(10s)
+  expect heard() == [Cue.voice(659.26), :rest]
+}
+
+test "a warm-up ends by itself, but doesn't cut off the note after it" {
+  tab = open_tab("/")
+  sing(tab, "C5")
+  expect heard() == [Cue.voice(523.25), :rest]
+  tab.click("Sing D5")
+  tab.click("Sing E5")
+  wait(1s)
+  expect heard().last() == Cue.crash(659.26, 1)
+}

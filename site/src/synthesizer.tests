@@ -1,0 +1,12 @@
+import test_tabs { open_tab }
+import ./helpers
+
+test "a real browser accepts every sound" with test_tabs {
+  set_time_limit(120s)
+  tab = open_tab("/")
+  tab.click("A goblet with 2 of 5 measures rings E5")
+  helpers.sing(tab, "C5 C6")
+  tab.click("Undo")
+  helpers.sing(tab, "E5")
+  expect helpers.surtitle(tab) == "The tower is cleared in 1 breath!"
+}
