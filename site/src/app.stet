@@ -2,9 +2,8 @@
 import icons { Icon }
 import ./keyboard { Keyboard }
 import ./show
-import ./stand { Stand }
-import ./surtitles { Surtitle }
 import ./speakers { Speakers }
+import ./stage { Stage }
 import ./synthesizer { Synthesizer }
 
 with Speakers = Synthesizer {}
@@ -12,21 +11,9 @@ with Speakers = Synthesizer {}
 view Page() {
   <main class="dark">
     <header><h1>"The Soprano " <em>"and the"</em> " Glasses"</h1></header>
-    <section class="stage">
-      <Surtitle/>
-      <div class="center"><Stand/></div>
-      <Tally/>
-    </section>
+    <Stage/>
     <footer><Keyboard/><Moves/></footer>
   </main>
-}
-
-view Tally() {
-  live tower = show.performance.tower
-
-  <p class="tally">
-    "{show.performance.served} measures: {@tower.in_glasses()} in glasses, {@tower.floor} on the floor"
-  </p>
 }
 
 view Moves() {

@@ -1,4 +1,4 @@
-import test_tabs { css, open_tab, wait }
+import test_tabs { css, open_tab, role, wait }
 import ./helpers { Silence, sing, surtitle, tags, tally }
 import ./speakers { Speakers }
 
@@ -63,4 +63,17 @@ test "breaking the conductor's glass stops the show, and Undo takes back just th
   expect tab.is_disabled("Sing E5")
   tab.click("Undo")
   expect tags(tab) == "E5 F5 F5 F5 C6" and surtitle(tab) == "A5 shattered 1 glass. 4 to go."
+}
+
+test "the cast follows the action" {
+  tab = open_tab("/")
+  expect tab.is_visible(role(:img, "The conductor is calm"))
+  tab.click("Sing E5")
+  expect tab.is_visible(role(:img, "The soprano sings E5"))
+    and tab.is_visible(role(:img, "The conductor is nervous"))
+  wait(10s)
+  expect tab.is_visible(role(:img, "The conductor is delighted"))
+  tab.click("Undo")
+  sing(tab, "C6")
+  expect tab.is_visible(role(:img, "The conductor is aghast"))
 }

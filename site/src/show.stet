@@ -26,6 +26,7 @@ pub var sounding: Note? = none
 pub var remark: Remark? = none
 
 pub live held_note = @performance.held?.note
+pub live is_won = @held_note is none and @performance.outcome() == :cleared
 pub live can_undo = @history.can_undo()
 
 pub live standing = @performance.tower.glasses.filter(glass => {
