@@ -1,6 +1,7 @@
 // A puzzle in which a soprano shatters a tower of glasses, in as few breaths as she can.
 import icons { Icon }
 import ./keyboard { Keyboard }
+import ./score { Score }
 import ./show
 import ./speakers { Speakers }
 import ./stage { Stage }
@@ -12,7 +13,7 @@ view Page() {
   <main class="dark">
     <header><h1>"The Soprano " <em>"and the"</em> " Glasses"</h1></header>
     <Stage/>
-    <footer><Keyboard/><Moves/></footer>
+    <footer><Score/><Keyboard/><Moves/></footer>
   </main>
 }
 

@@ -77,3 +77,16 @@ test "the cast follows the action" {
   sing(tab, "C6")
   expect tab.is_visible(role(:img, "The conductor is aghast"))
 }
+
+test "the staff shows each breath at its pitch, and leaves out warm-ups" {
+  tab = open_tab("/")
+  expect tab.is_visible("0 breaths · par 1") and tab.count(css(".unsung")) == 1
+  sing(tab, "A5 C5")
+  tab.click("Sing F5")
+  expect tab.is_visible("2 breaths · par 1") and tab.is_visible(role(:img, "Sung so far: A5, F5"))
+
+  // F5 is on the top line, and A5 is on the first ledger line.
+  expect tab.attribute(css(".notehead.note-f5"), "transform") == "translate(0 22)"
+  expect tab.attribute(css(".notehead.note-a5"), "transform") == "translate(0 14)"
+  expect tab.attribute(css(".ledger"), "d") == "M-9 14 h18"
+}

@@ -40,6 +40,13 @@ pub fn Performance.outcome(self) -> Outcome {
   :unfinished
 }
 
+// Every note that has cost a breath, including the one that she's holding.
+pub fn Performance.notes(self) -> List<Note> {
+  var notes = @aria.map(breath => breath.note)
+  if @held is some(breath) { notes.push(breath.note) }
+  notes
+}
+
 pub fn Performance.can_sing(self) -> Bool { @held is none and @outcome() == :unfinished }
 
 // Starts a breath, or returns false. A note that would break nothing doesn't cost one.

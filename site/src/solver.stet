@@ -10,7 +10,7 @@ pub fn shortest_aria(tower: Tower) -> List<Note>? {
   var waiting = Deque<Performance>(), seen = Set<List<Glass>>()
   waiting.push_back(Performance(tower))
   while waiting.pop_front() is some(performance) {
-    if performance.outcome() == :cleared { return performance.aria.map(breath => breath.note) }
+    if performance.outcome() == :cleared { return performance.notes() }
     for note in vocal_range {
       var next = performance
       if next.sing(note) and not seen.has(next.tower.glasses) {
