@@ -90,3 +90,26 @@ test "the staff shows each breath at its pitch, and leaves out warm-ups" {
   expect tab.attribute(css(".notehead.note-a5"), "transform") == "translate(0 14)"
   expect tab.attribute(css(".ledger"), "d") == "M-9 14 h18"
 }
+
+test "pointing at a key shows its first wave, and no more" {
+  tab = open_tab("/")
+  tab.hover("Sing E5")
+  expect tab.texts(css(".doomed text")) == ["E5"]
+  expect tab.texts(css(".forecast .amount")) == ["+1", "+1"]
+
+  // It runs from the bowl in the middle of the top shelf to the rim that's below and to the left.
+  expect tab.attribute(css(".route:first-child"), "d") == "M138 40 Q92 40 92 100 V128"
+  tab.hover("Sing C6")
+  expect tab.is_visible(role(:img, "The conductor is nervous"))
+  tab.hover(css("h1"))
+  expect tab.count(css(".doomed")) == 0
+}
+
+test "tapping a glass shows the spill of every glass that shares its note" {
+  tab = open_tab("/")
+  tab.click("A goblet with 1 of 5 measures rings F5")
+  expect tab.texts(css(".doomed text")) == ["F5", "F5", "F5"]
+  expect tab.texts(css(".forecast .amount")) == List.filled(7, "+1")
+  tab.click("Sing F5")
+  expect tab.count(css(".route")) == 0
+}

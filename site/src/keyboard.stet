@@ -10,13 +10,17 @@ pub view Keyboard() {
 
 // A key has a dot for each glass that's tuned to it.
 view Key(note: Note) {
-  live tuned = show.performance.tower.glasses.filter(glass => glass.pitch() == note)
+  live tuned = show.standing.filter(glass => glass.pitch() == note)
 
   <button
     class="plain key note-{note.name}"
     aria-label="Sing {note.label()}"
     class.held={show.held_note == note}
     aria-disabled={not show.performance.can_sing()}
+    on.pointerenter={show.consider(note)}
+    on.pointerleave={show.consider(none)}
+    on.focus={show.consider(note)}
+    on.blur={show.consider(none)}
     on.click={show.sing(note)}
   >
     <span class="dots">

@@ -1,7 +1,7 @@
 // The state of the game, and the moves that change it.
 import extra/undo
 import ./glass { Glass, Place }
-import ./note { Note }
+import ./note { Note, vocal_range }
 import ./performance { Performance }
 import ./scenes { scenes }
 import ./speakers { Speakers }
@@ -25,6 +25,9 @@ pub var wave: Wave? = none
 pub var sounding: Note? = none
 pub var remark: Remark? = none
 
+// The note whose key has the pointer or the focus.
+var considered: Note? = none
+
 pub live held_note = @performance.held?.note
 pub live is_won = @held_note is none and @performance.outcome() == :cleared
 pub live can_undo = @history.can_undo()
@@ -33,9 +36,24 @@ pub live standing = @performance.tower.glasses.filter(glass => {
   not (@wave is some(wave) and wave.broken.has(glass))
 })
 
+// The first wave of the note that the player is thinking about. The rest of the chain is theirs to
+// work out.
+pub live preview: Wave? = match (@considered, @remark) {
+  _ if not @performance.can_sing() => none
+  (some(note), _) => @performance.tower.wave(note)
+  (_, some(:tapped(glass))) if vocal_range.has(glass.pitch()) =>
+    @performance.tower.wave(glass.pitch())
+  else => none
+}
+
+pub fn is_doomed(glass: Glass) -> Bool { @preview is some(wave) and wave.broken.has(glass) }
+
+pub fn consider(note: Note?) { @considered = note }
+
 pub fn tap(place: Place) {
   glass = @standing.first_where(other => other.place == place) else return
   @remark = :tapped(glass)
+  @considered = none
   Speakers.play(:chime(glass.pitch().hertz))
 }
 

@@ -1,6 +1,8 @@
-/* The streams are timed to land at show.stet's pour_time. */
-.splash { pointer-events: none; }
+.splash, .forecast { pointer-events: none; }
 
+.route { fill: none; stroke: var(--note); stroke-width: 4; stroke-dasharray: 0 8; stroke-linecap: round; }
+
+/* The streams are timed to land at show.stet's pour_time. */
 .stream {
   fill: none;
   stroke: var(--note);

@@ -19,7 +19,7 @@ fn course(pour: Pour, floor_y: Int) -> Text {
 }
 
 pub view Splash(wave: Wave, floor_y: Int) {
-  <g class="splash note-{wave.broken.first()?.pitch().name else "none"}" aria-hidden="true">
+  <g class="splash note-{wave.note.name}" aria-hidden="true">
     for i, pour in wave.pours key i {
       <g class.overflow={not wave.broken.any(glass => glass.place == pour.stream.from)}>
         <path
@@ -32,6 +32,13 @@ pub view Splash(wave: Wave, floor_y: Int) {
       </g>
     }
     for glass in wave.broken key glass.place { <Shards glass={glass}/> }
+  </g>
+}
+
+pub view Forecast(wave: Wave, floor_y: Int) {
+  <g class="forecast note-{wave.note.name}" aria-hidden="true">
+    for i, pour in wave.pours key i { <path class="route" d={course(pour, floor_y)}/> }
+    for i, pour in wave.pours key i { <Amount pour={pour} floor_y={floor_y}/> }
   </g>
 }
 

@@ -8,7 +8,7 @@ import ./surtitles { Surtitle }
 live mood: Mood = match show.standing.first_where(glass => glass.is_conductors) {
   none => :aghast
   some(_) if show.is_won => :delighted
-  some(_) if show.held_note is not none => :nervous
+  some(glass) if show.held_note is not none or show.is_doomed(glass) => :nervous
   else => :calm
 }
 

@@ -21,7 +21,8 @@
   animation: ripple 0.8s ease-out both;
 }
 
-.trembling { animation: tremble 0.09s linear infinite alternate; filter: drop-shadow(0 0 7px white); }
+.doomed, .trembling { filter: drop-shadow(0 0 7px white); }
+.trembling { animation: tremble 0.09s linear infinite alternate; }
 
 @keyframes ripple { to { opacity: 0; scale: 2; } }
 @keyframes tremble { from { rotate: -3deg; } to { rotate: 3deg; } }

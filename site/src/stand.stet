@@ -3,7 +3,7 @@ import ./glass { Glass }
 import ./glassware { BowlOutlines, Glassware, describe }
 import ./layout { column_x, move_to, shelf_y }
 import ./show
-import ./spills { Splash }
+import ./spills { Forecast, Splash }
 import ./tower { Tower }
 
 pub view Stand() {
@@ -28,6 +28,7 @@ pub view Stand() {
     for glass in show.standing key glass.place {
       <StandingGlass glass={glass}/>
     }
+    if show.preview is some(wave) { <Forecast wave={wave} floor_y={@floor_y}/> }
     if show.wave is some(wave) {
       <Splash key={wave.after.glasses.size} wave={wave} floor_y={@floor_y}/>
     }
@@ -54,7 +55,9 @@ view StandingGlass(glass: Glass) {
   >
     <rect class="reach" x="-42" y="-92" width="84" height="96" rx="12"/>
     if @taps > 0 { <circle key={@taps} class="ripple" cy="-57" r="34"/> }
-    <g class.trembling={glass.pitch() == show.held_note}><Glassware glass={glass}/></g>
+    <g class.doomed={show.is_doomed(glass)} class.trembling={glass.pitch() == show.held_note}>
+      <Glassware glass={glass}/>
+    </g>
   </g>
 }
 

@@ -12,8 +12,8 @@ pub data Stream { from: Place, column: Int, measures: Int } where measures > 0
 // A stream, and the place of the glass that caught it. That's none if it reached the floor.
 pub data Pour { stream: Stream, into: Place? }
 
-// The glasses that burst together, where their drink went, and the tower that they left.
-pub data Wave { broken: List<Glass>, pours: List<Pour>, after: Tower }
+// The glasses that burst together at a note, where their drink went, and the tower that they left.
+pub data Wave { note: Note, broken: List<Glass>, pours: List<Pour>, after: Tower }
 
 pub fn Tower.in_glasses(self) -> Int { @glasses.sum(glass => glass.measures) }
 
@@ -101,5 +101,5 @@ pub fn Tower.wave(self, note: Note) -> Wave {
 
   for stream in falling { pours.push(Pour { stream, into: none }) }
   floor = @floor + falling.sum(stream => stream.measures)
-  Wave { broken, pours, after: Tower { glasses: standing, floor } }
+  Wave { note, broken, pours, after: Tower { glasses: standing, floor } }
 }

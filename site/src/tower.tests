@@ -28,7 +28,8 @@ test "glasses of different shapes burst together, and don't catch each other's d
 
 test "the same letter in another octave breaks nothing" {
   tower = sketch("f1  f0")
-  expect tower.wave(each(Note.c5, Note.d5)) == Wave { broken: [], pours: [], after: tower }
+  note = each(Note.c5, Note.d5)
+  expect tower.wave(note) == Wave { note, broken: [], pours: [], after: tower }
 }
 
 test "a glass that's filled onto the note waits for the next wave" {
