@@ -27,5 +27,8 @@ view Moves() {
     <button disabled={not show.can_undo} on.click={show.start_over()}>
       <Icon name={icons.rotate_ccw}/>"Start over"
     </button>
+    <button disabled={not show.performance.can_sing()} on.click={show.ask_for_hint()}>
+      <Icon name={icons.lightbulb}/>"Hint"
+    </button>
   </div>
 }

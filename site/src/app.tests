@@ -113,3 +113,15 @@ test "tapping a glass shows the spill of every glass that shares its note" {
   tab.click("Sing F5")
   expect tab.count(css(".route")) == 0
 }
+
+test "the prompter gives the next note, and says when par has been missed" {
+  tab = open_tab("/")
+  tab.click("Hint")
+  expect surtitle(tab) == "The prompter whispers, “Sing E5.”"
+  expect tab.name_of(css(".hinted")) == "Sing E5"
+  sing(tab, "F5")
+  expect tab.count(css(".hinted")) == 0
+  tab.click("Hint")
+  expect surtitle(tab)
+    == "The prompter whispers, “E5 leads to a finish in 3 breaths. For par, you’d have to undo.”"
+}

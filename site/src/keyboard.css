@@ -18,6 +18,7 @@
 }
 
 .key[aria-disabled="true"] { opacity: 0.45; }
+.key.hinted { translate: 0 -6px; box-shadow: 0 0 0 3px white, 0 0 26px var(--note); }
 .key:active, .key.held { opacity: 1; translate: 0 4px; box-shadow: 0 0 22px var(--note); }
 
 .name { padding: 0.2rem 0; background: var(--note); font-size: 1.35rem; font-weight: 800; text-align: center; }

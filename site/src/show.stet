@@ -4,6 +4,7 @@ import ./glass { Glass, Place }
 import ./note { Note, vocal_range }
 import ./performance { Performance }
 import ./scenes { scenes }
+import ./solver { shortest_aria }
 import ./speakers { Speakers }
 import ./tower { Wave }
 
@@ -11,7 +12,7 @@ const ring_time = 450ms
 const pour_time = 600ms
 
 // Something that the player did which changed nothing, but which deserves an answer.
-pub type Remark = tapped(Glass) | warm_up(Note)
+pub type Remark = tapped(Glass) | warm_up(Note) | hint(aria: List<Note>?)
 
 pub var scene = scenes[0]
 pub var performance = Performance(scenes[0].tower)
@@ -30,6 +31,7 @@ var considered: Note? = none
 
 pub live held_note = @performance.held?.note
 pub live is_won = @held_note is none and @performance.outcome() == :cleared
+pub live hinted_note: Note? = if @remark is some(:hint(some(aria))) { aria.first() } else { none }
 pub live can_undo = @history.can_undo()
 
 pub live standing = @performance.tower.glasses.filter(glass => {
@@ -55,6 +57,10 @@ pub fn tap(place: Place) {
   @remark = :tapped(glass)
   @considered = none
   Speakers.play(:chime(glass.pitch().hertz))
+}
+
+pub fn ask_for_hint() {
+  if @performance.can_sing() { @remark = :hint(shortest_aria(@performance.tower)) }
 }
 
 pub fn sing(note: Note) {

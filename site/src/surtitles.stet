@@ -12,7 +12,16 @@ live line = match show.remark {
   some(:tapped(glass)) => "{describe(glass)}{reach(glass.pitch())}."
   some(:warm_up(note)) =>
     "No glass rings {note.label()}, so that was only a warm-up. It cost no breath."
+  some(:hint(aria)) => "The prompter whispers, “{whisper(aria)}”"
   none => story(show.performance) else show.scene.advice
+}
+
+fn whisper(aria: List<Note>?) -> Text {
+  notes = aria else return "There’s no way from here. Undo a breath."
+  next = notes.first() else return "Take a bow."
+  total = show.performance.aria.size + notes.size
+  if total <= show.scene.par { return "Sing {next.label()}." }
+  "{next.label()} leads to a finish in {total} breaths. For par, you’d have to undo."
 }
 
 fn reach(note: Note) -> Str {
