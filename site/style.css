@@ -13,6 +13,7 @@
 }
 
 body { background: var(--night); color: var(--ivory); }
+h2, h3 { font-family: var(--font-heading); }
 
 /* A note has one color wherever it appears. The two that she can't reach have no hue. */
 .note-b4 { --note: #9b8d88; }
@@ -25,3 +26,7 @@ body { background: var(--night); color: var(--ivory); }
 .note-b5 { --note: #b595ff; }
 .note-c6 { --note: #ff93d6; }
 .note-d6 { --note: #eef2f6; }
+
+dialog { width: 56rem; max-width: calc(100vw - 1.5rem); border: 3px double var(--brass); background: #1f0d17; }
+dialog > header { display: flex; align-items: center; justify-content: space-between; gap: 1rem; }
+dialog h2 { margin: 0; color: var(--gold); font-size: 1.6rem; }

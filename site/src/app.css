@@ -5,9 +5,12 @@ main {
   background: var(--night);
 }
 
-header { padding: 0.5rem 1.25rem; }
+header { display: grid; grid-template-columns: 1fr auto 1fr; align-items: center; padding: 0.4rem 1rem; }
 h1 { margin: 0; color: var(--gold); font-size: 1.4rem; }
 h1 em { font-size: 0.8em; font-weight: 400; }
+h2 { display: flex; flex-wrap: wrap; align-items: baseline; gap: 0 0.7rem; margin: 0; font-size: 1.25rem; }
+h2 small { color: var(--faded); font-size: 0.9rem; font-weight: 400; }
+nav { display: flex; justify-content: end; }
 
 footer {
   display: grid;
@@ -21,6 +24,11 @@ footer {
 .moves button { flex-direction: column; gap: 0.2rem; min-width: 4.5rem; height: auto; padding: 0.6rem 0.5rem; }
 
 @media (max-width: 900px) {
+  header { grid-template-columns: 1fr auto; padding: 0.4rem 0.25rem 0.4rem 0.75rem; }
+  h1 { font-size: 0.95rem; }
+  h2 { grid-row: 2; gap: 0 0.4rem; font-size: 0.95rem; }
+  h2 small { font-size: 0.75rem; }
+  nav { grid-area: 1 / 2 / 3; }
   footer { grid-template-columns: 1fr auto; column-gap: 0.25rem; padding: 0.5rem; }
   footer :global(.keyboard) { grid-area: 1 / 1 / 2 / 3; }
   .moves button { min-width: 3.25rem; padding: 0.4rem; font-size: 0.8rem; }

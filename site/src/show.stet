@@ -1,9 +1,10 @@
 // The state of the game, and the moves that change it.
 import extra/undo
+import ./career
 import ./glass { Glass, Place }
 import ./note { Note, vocal_range }
 import ./performance { Performance }
-import ./scenes { scenes }
+import ./scenes { Scene, scenes }
 import ./solver { shortest_aria }
 import ./speakers { Speakers }
 import ./tower { Wave }
@@ -94,7 +95,10 @@ action hold(note: Note) {
   rest()
   match @performance.outcome() {
     :unfinished => {}
-    :cleared => Speakers.play(:applause)
+    :cleared => {
+      career.record(@scene.title, u16(@performance.aria.size))
+      Speakers.play(:applause)
+    }
     :disgraced | :drowned => Speakers.play(:groan)
   }
 }
@@ -129,4 +133,9 @@ pub fn start_over() {
   hush()
   @performance = Performance(@scene.tower)
   @history.clear()
+}
+
+pub fn open(take next: Scene) {
+  @scene = next
+  start_over()
 }

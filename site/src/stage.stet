@@ -1,5 +1,6 @@
 // The stage, with the tower between the soprano and the conductor.
 import ./conductor { Conductor, Mood }
+import ./curtain_call { CurtainCall }
 import ./show
 import ./soprano { Soprano }
 import ./stand { Stand }
@@ -20,9 +21,10 @@ pub view Stage() {
     <div class="valance"></div>
     <div class="above"><Surtitle/></div>
     <div class="wing left"><Soprano note={show.sounding} is_triumphant={show.is_won}/></div>
-    <div class="center"><Stand/></div>
+    <div class="center"><Stand key={show.scene.title}/></div>
     <div class="wing right"><Conductor mood={@mood}/></div>
     <Tally/>
+    if show.is_won { <CurtainCall/> }
   </section>
 }
 

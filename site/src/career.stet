@@ -1,0 +1,24 @@
+// The player's best results, which are kept in the browser.
+import json { Json }
+import storage
+import ./scenes { Scene, scenes }
+
+// The keys are the scenes' titles.
+data Career { fewest_breaths: Map<Text, u16> = Map() }
+Career is Json
+
+live saved = storage.slot("career", Career {})
+
+pub live total_roses = scenes.sum(scene => roses(scene))
+
+// Returns 0 for a scene that hasn't been cleared.
+pub fn roses(scene: Scene) -> Int {
+  breaths = @saved.value.fewest_breaths.get(scene.title) else return 0
+  scene.roses_for(breaths)
+}
+
+pub fn record(title: Text, breaths: u16) {
+  @saved.change(
+    it => it.fewest_breaths[title] = min(breaths, it.fewest_breaths.get(title) else breaths)
+  )
+}

@@ -1,0 +1,46 @@
+// What the audience makes of a cleared tower.
+import ./evening
+import ./roses { Rose, Roses }
+import ./show
+
+table acclaim(roses: Int) -> Str {
+  3    => "Bravissima!"
+  2    => "Brava!"
+  else => "Polite applause"
+}
+
+pub view CurtainCall() {
+  live breaths = show.performance.aria.size
+  live earned = show.scene.roses_for(@breaths)
+
+  <div class="curtain-call">
+    for i in 0..@earned * @earned * 2 {
+      <span
+        class="thrown"
+        style.left="{8 + i * 37 % 84}%"
+        style.bottom="{26 + i * 13 % 22}px"
+        style.--turn="{70 + i * 187 % 220}deg"
+        style.animation-delay="{i * 90}ms"
+      >
+        <Rose/>
+      </span>
+    }
+    <div class="review">
+      <Roses count={@earned}/>
+      <h2>{acclaim(@earned)}</h2>
+      <p>
+        if @breaths == show.scene.par {
+          "Nobody could do it in fewer breaths."
+        } else {
+          "It can be done in {show.scene.par.with_noun("breath", "breaths")}."
+        }
+      </p>
+      <div class="row">
+        <button on.click={show.start_over()}>"Sing it again"</button>
+        if evening.now_playing.next() is some(next) {
+          <button class="primary" autofocus on.click={evening.go_to(next)}>"Next scene"</button>
+        }
+      </div>
+    </div>
+  </div>
+}

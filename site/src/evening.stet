@@ -1,0 +1,34 @@
+// Moves from one tower to another. The address says which is on, so Back and links both work.
+import router
+import ./billing { Billing }
+import ./career
+import ./scenes { scenes }
+import ./show
+
+pub var now_playing = Billing.scene(0)
+
+task follow_address {
+  restart on router.url
+
+  billing = Billing.parse_scene(router.query("scene") else "") else {
+    router.replace(address(first_uncleared()))
+    return
+  }
+
+  @now_playing = billing
+  show.open(billing.staged())
+}
+
+fn first_uncleared() -> Billing {
+  :scene(scenes.find_where(scene => career.roses(scene) == 0) else 0)
+}
+
+fn address(billing: Billing) -> Href {
+  match billing {
+    :scene(index) => "?scene={index + 1}"
+  }
+}
+
+pub fn go_to(billing: Billing) {
+  if billing != @now_playing { router.push(address(billing)) }
+}

@@ -1,0 +1,86 @@
+import test_tabs { css, open_blank_tab, open_tab, role, wait }
+import ./helpers { Silence, sing, surtitle, tags }
+import ./solver { shortest_aria }
+import ./speakers { Cue, Speakers }
+
+with test_tabs, Speakers = Silence {}
+
+test "the whole program can be played through, for every rose" {
+  set_time_limit(120s)
+  tab = open_tab("/")
+  for index, scene in scenes {
+    if index > 0 { tab.click("Next scene") }
+    expect tab.is_visible(scene.title)
+    for note in shortest_aria(scene.tower) else [] { sing(tab, note.label()) }
+    expect tab.is_visible("Bravissima!")
+  }
+
+  expect tab.is_visible("Act III, Scene 6") and not tab.is_visible("Next scene")
+  tab.click("Program")
+  expect tab.is_visible("You have 54 of 54 roses.")
+}
+
+test "a better result replaces a worse one, but not the other way round" {
+  tab = open_tab("/")
+  sing(tab, "F5 G5 E5")
+  expect tab.is_visible("Polite applause") and tab.is_visible("It can be done in 1 breath.")
+  tab.click("Sing it again")
+  sing(tab, "A5 E5")
+  expect tab.is_visible("Brava!") and tab.is_visible(role(:img, "2 of 3 roses"))
+  tab.click("Sing it again")
+  sing(tab, "F5 G5 E5")
+
+  next_visit = open_tab("/")
+  expect next_visit.is_visible("Act I, Scene 2")
+  next_visit.click("Program")
+  expect next_visit.is_visible("You have 2 of 54 roses.")
+}
+
+test "a loss earns nothing" {
+  tab = open_tab("/")
+  sing(tab, "C6")
+  tab.click("Program")
+  expect tab.is_visible("You have 0 of 54 roses.")
+}
+
+test "leaving in the middle of a breath silences her, and leaves the new tower alone" {
+  tab = open_tab("/")
+  tab.click("Sing E5")
+  wait(700ms)
+  tab.click("Program")
+  tab.click(css(".entry", showing: "Out of Reach"))
+  wait(10s)
+  expect tab.address() == "/?scene=4" and tags(tab) == "B5 A5 C6 F5 C5 D6 E5"
+  expect tab.is_disabled("Undo") and Speakers.play.calls.last()?.args.cue == Cue.rest
+  tab.back()
+  expect tags(tab) == "E5 F5 F5 F5 A5 C6"
+}
+
+test "a bad address or a damaged save opens the first scene" {
+  tab = open_blank_tab()
+  tab.store(:local, "career", "not JSON")
+  tab.visit(each("/?scene=0", "/?scene=19", "/?scene=x"))
+  expect tab.is_visible("Act I, Scene 1")
+}
+
+test "a glass above her range says so" {
+  tab = open_tab("/?scene=4")
+  tab.click("A flute with 0 of 3 measures rings D6")
+  expect surtitle(tab) == "A flute with 0 of 3 measures rings D6, above her range."
+  expect tab.count(css(".doomed")) == 0
+}
+
+test "the prompter knows a dead end" {
+  // This leaves two flutes at B5, one of which is the conductor's, with nothing above them.
+  tab = open_tab("/?scene=3")
+  sing(tab, "D5 G5")
+  tab.click("Hint")
+  expect surtitle(tab) == "The prompter whispers, “There’s no way from here. Undo a breath.”"
+}
+
+test "filling a goblet to the brim stops the show" {
+  tab = open_tab("/?scene=6")
+  sing(tab, "E5")
+  expect surtitle(tab)
+    == "A goblet has filled to B4, below her range. Undo the breath, or start over."
+}
