@@ -1,4 +1,5 @@
 // Which tower is on the stage, and what comes after it.
+import ./encore
 import ./scenes { Scene, scenes }
 
 pub const acts: List<Text> = ["Act I", "Act II", "Act III"]
@@ -6,7 +7,7 @@ pub const scenes_per_act = 6
 
 pub type SceneIndex = Int where 0 <= it < scenes.size
 
-pub type Billing = scene(SceneIndex)
+pub type Billing = scene(SceneIndex) | encore(number: u32)
 
 // Reads the number in an address such as "?scene=3", which counts from 1.
 pub fn Billing.parse_scene(text: Str) -> Billing? {
@@ -14,21 +15,23 @@ pub fn Billing.parse_scene(text: Str) -> Billing? {
   if 1 <= number <= scenes.size { :scene(number - 1) } else { none }
 }
 
+pub fn Billing.parse_encore(text: Str) -> Billing? { :encore(try u32.of(try text.to_int())) }
+
 pub fn Billing.heading(self) -> Text {
   match self {
     :scene(index) => "{acts[index / scenes_per_act]}, Scene {index % scenes_per_act + 1}"
+    :encore(_) => "Encore"
   }
 }
 
 pub fn Billing.staged(self) -> Scene {
   match self {
     :scene(index) => scenes[index]
+    :encore(number) => encore.compose(number)
   }
 }
 
-// Returns none at the end of the program.
+// Returns none once the program is over.
 pub fn Billing.next(self) -> Billing? {
-  match self {
-    :scene(index) => if index + 1 < scenes.size { :scene(index + 1) } else { none }
-  }
+  if self is :scene(index) and index + 1 < scenes.size { :scene(index + 1) } else { none }
 }

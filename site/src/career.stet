@@ -17,7 +17,9 @@ pub fn roses(scene: Scene) -> Int {
   scene.roses_for(breaths)
 }
 
+// Encores aren't kept, since there's no end to them.
 pub fn record(title: Text, breaths: u16) {
+  if not scenes.any(scene => scene.title == title) { return }
   @saved.change(
     it => it.fewest_breaths[title] = min(breaths, it.fewest_breaths.get(title) else breaths)
   )

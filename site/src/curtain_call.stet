@@ -39,6 +39,10 @@ pub view CurtainCall() {
         <button on.click={show.start_over()}>"Sing it again"</button>
         if evening.now_playing.next() is some(next) {
           <button class="primary" autofocus on.click={evening.go_to(next)}>"Next scene"</button>
+        } else {
+          <button class="primary" autofocus on.click={evening.go_to(evening.any_encore())}>
+            "Encore!"
+          </button>
         }
       </div>
     </div>

@@ -10,13 +10,18 @@ pub var now_playing = Billing.scene(0)
 task follow_address {
   restart on router.url
 
-  billing = Billing.parse_scene(router.query("scene") else "") else {
+  billing = requested() else {
     router.replace(address(first_uncleared()))
     return
   }
 
   @now_playing = billing
   show.open(billing.staged())
+}
+
+fn requested() -> Billing? {
+  if router.query("encore") is some(number) { return Billing.parse_encore(number) }
+  Billing.parse_scene(try router.query("scene"))
 }
 
 fn first_uncleared() -> Billing {
@@ -26,9 +31,12 @@ fn first_uncleared() -> Billing {
 fn address(billing: Billing) -> Href {
   match billing {
     :scene(index) => "?scene={index + 1}"
+    :encore(number) => "?encore={number}"
   }
 }
 
 pub fn go_to(billing: Billing) {
   if billing != @now_playing { router.push(address(billing)) }
 }
+
+pub fn any_encore() -> Billing { :encore(u32(1 + Random.below(9999))) }

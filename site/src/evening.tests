@@ -59,7 +59,7 @@ test "leaving in the middle of a breath silences her, and leaves the new tower a
 test "a bad address or a damaged save opens the first scene" {
   tab = open_blank_tab()
   tab.store(:local, "career", "not JSON")
-  tab.visit(each("/?scene=0", "/?scene=19", "/?scene=x"))
+  tab.visit(each("/?scene=0", "/?scene=19", "/?scene=x", "/?encore=-1"))
   expect tab.is_visible("Act I, Scene 1")
 }
 
@@ -83,4 +83,22 @@ test "filling a goblet to the brim stops the show" {
   sing(tab, "E5")
   expect surtitle(tab)
     == "A goblet has filled to B4, below her range. Undo the breath, or start over."
+}
+
+test "an encore's address gives a friend the same tower, and the prompter gets them to par" {
+  tab = open_tab("/")
+  tab.click("Program")
+  tab.click("Encore: a new tower every time")
+  friend = open_tab(tab.address(), browser: "phone")
+  expect friend.is_visible("Encore") and tags(friend) == tags(tab)
+
+  while friend.is_enabled("Hint") {
+    friend.click("Hint")
+    friend.click(css(".hinted"))
+    wait(10s)
+  }
+
+  expect friend.is_visible("Bravissima!") and friend.stored(:local, "career") is none
+  friend.click("Encore!")
+  expect friend.address() != tab.address() and friend.is_enabled("Hint")
 }

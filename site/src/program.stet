@@ -28,6 +28,11 @@ pub view Program(on.close) {
         </div>
       }
     </div>
+    <footer>
+      <button class="primary" on.click={choose(evening.any_encore())}>
+        "Encore: a new tower every time"
+      </button>
+    </footer>
   </dialog.Dialog>
 }
 

@@ -1,0 +1,37 @@
+// Makes new towers, for when the program is over.
+import random
+import ./glass { Glass, Shape }
+import ./scenes { Scene, scenes }
+import ./solver { shortest_aria }
+
+const revisions = 80
+
+// The same number always gives the same tower. It starts as one from the program, whose glasses are
+// then swapped at random. A swap is kept only if the tower can still be cleared in a few breaths.
+pub fn compose(number: Int) -> Scene {
+  var rng = random.new(number)
+  models = scenes.filter(scene => 9 <= scene.tower.glasses.size <= 14)
+  model = models[rng.below(models.size)]
+  var tower = model.tower, par = model.par
+  for revision in 0..revisions {
+    var draft = tower
+    at = revision % draft.glasses.size
+    draft.glasses[at] = swapped(draft.glasses[at], edit rng)
+    if shortest_aria(draft) is some(aria) and 3 <= aria.size <= 5 {
+      tower = draft
+      par = aria.size
+    }
+  }
+
+  Scene {
+    title: "No. {number}",
+    advice: "The house wants more. To challenge a friend to this tower, send them the page’s address.",
+    par,
+    tower,
+  }
+}
+
+fn swapped(glass: Glass, edit rng: random.Rng) -> Glass {
+  shape = Shape.all[rng.below(Shape.all.size)]
+  Glass { ..glass, shape, measures: rng.between(1, shape.capacity) }
+}
