@@ -1,6 +1,9 @@
 // A puzzle in which a soprano shatters a tower of glasses, in as few breaths as she can.
 import icons { Icon }
+import widgets/tooltips
+import ./commands
 import ./evening
+import ./help { Help }
 import ./keyboard { Keyboard }
 import ./program { Program }
 import ./score { Score }
@@ -11,23 +14,47 @@ import ./synthesizer { Synthesizer }
 
 with Speakers = Synthesizer {}
 
-var shows_program = false
+type Booklet = program | help
+
+var booklet: Booklet? = none
 
 view Page() {
-  <main class="dark">
+  <main class="dark" on.keydown={commands.press(event)}>
     <header>
       <h1>"The Soprano " <em>"and the"</em> " Glasses"</h1>
       <h2><small>{evening.now_playing.heading()}</small><span>{show.scene.title}</span></h2>
-      <nav>
-        <button class="ghost" on.click={@shows_program = true}>
-          <Icon name={icons.book_open}/>"Program"
-        </button>
-      </nav>
+      <Menu/>
     </header>
     <Stage/>
     <footer><Score/><Keyboard/><Moves/></footer>
-    if @shows_program { <Program on.close={@shows_program = false}/> }
+    match @booklet {
+      some(:program) => <Program on.close={@booklet = none}/>
+      some(:help) => <Help on.close={@booklet = none}/>
+      none => {}
+    }
+    <tooltips.Tooltips/>
   </main>
+}
+
+view Menu() {
+  live sound_label = if synthesizer.is_on { "Turn sound off" } else { "Turn sound on" }
+
+  <nav>
+    <button class="ghost" aria-label="Program" on.click={@booklet = :program}>
+      <Icon name={icons.book_open}/><span class="wide-only">"Program"</span>
+    </button>
+    <button class="ghost" aria-label="How to play" on.click={@booklet = :help}>
+      <Icon name={icons.circle_question_mark}/><span class="wide-only">"How to play"</span>
+    </button>
+    <button
+      class="ghost icon"
+      aria-label={@sound_label}
+      data-tip={@sound_label}
+      on.click={synthesizer.toggle()}
+    >
+      <Icon name={if synthesizer.is_on { icons.volume_2 } else { icons.volume_x }}/>
+    </button>
+  </nav>
 }
 
 view Moves() {

@@ -57,8 +57,10 @@ pub fn tap(place: Place) {
   glass = @standing.first_where(other => other.place == place) else return
   @remark = :tapped(glass)
   @considered = none
-  Speakers.play(:chime(glass.pitch().hertz))
+  chime(glass)
 }
+
+pub fn chime(glass: Glass) { Speakers.play(:chime(glass.pitch().hertz)) }
 
 pub fn ask_for_hint() {
   if @performance.can_sing() { @remark = :hint(shortest_aria(@performance.tower)) }

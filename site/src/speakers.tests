@@ -1,5 +1,6 @@
-import test_tabs { open_tab, wait }
+import test_tabs { css, open_tab, wait }
 import ./helpers { Silence, sing, surtitle }
+import ./note { Note }
 
 with test_tabs, Speakers = Silence {}
 
@@ -54,4 +55,17 @@ test "a warm-up ends by itself, but doesn't cut off the note after it" {
   tab.click("Sing E5")
   wait(1s)
   expect heard().last() == Cue.crash(659.26, 1)
+}
+
+test "every glass in the help plays the note on its tag" {
+  tab = open_tab("/")
+  tab.click("How to play")
+  tags = tab.texts(css(".scale text"))
+  expect tags.join(" ") == "D6 C6 B5 A5 B5 A5 G5 F5 E5 G5 F5 E5 D5 C5 B4"
+  for tag in tags {
+    tab.press("tab")
+    tab.press("enter")
+    note = Note.from_name(tag.lower_ascii()) else panic("that isn't a note")
+    expect heard().last() == Cue.chime(note.hertz)
+  }
 }

@@ -1,5 +1,6 @@
 // Every sound in the game, made with Web Audio.
 import browser
+import storage
 import ./hall { Envelope, Hall, chance }
 import ./speakers { Cue, Speakers }
 
@@ -12,6 +13,14 @@ type Voice { tone: OscillatorNode, vibrato: OscillatorNode, fader: GainNode }
 var opened_hall: Hall? = none
 var voice: Voice? = none
 
+live sound_setting = storage.slot("sound", true)
+pub live is_on = @sound_setting.value
+
+pub fn toggle() {
+  @sound_setting.set(not @is_on)
+  release_voice()
+}
+
 pub data Synthesizer {}
 
 pub Synthesizer is Speakers {
@@ -20,7 +29,7 @@ pub Synthesizer is Speakers {
 
 fn perform(cue: Cue) {
   if cue is :voice(_) | :rest { release_voice() }
-  if cue is :rest { return }
+  if cue is :rest or not @is_on { return }
   if @opened_hall is none and window.supports("AudioContext") { @opened_hall = Hall() }
   hall = @opened_hall else return
   if hall.context.state != :running { wake(hall.context) }

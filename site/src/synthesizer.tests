@@ -10,3 +10,11 @@ test "a real browser accepts every sound" with test_tabs {
   helpers.sing(tab, "E5")
   expect helpers.surtitle(tab) == "The tower is cleared in 1 breath!"
 }
+
+test "the sound stays off until it's turned on again" with test_tabs {
+  tab = open_tab("/")
+  tab.click("Turn sound off")
+  tab.reload()
+  tab.click("Turn sound on")
+  expect tab.is_visible("Turn sound off")
+}
