@@ -5,7 +5,6 @@
 :root {
   --font-heading: "Iowan Old Style", "Palatino Linotype", Palatino, Georgia, "Liberation Serif", serif;
   --night: #160a12;
-  --velvet: #7d1226;
   --gold: #e9c26a;
   --brass: #8d6a30;
   --ivory: #fbf1dc;

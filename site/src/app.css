@@ -1,6 +1,6 @@
 main {
   display: grid;
-  grid-template: auto minmax(26rem, 1fr) auto / minmax(0, 1fr);
+  grid-template: auto minmax(23rem, 1fr) auto / minmax(0, 1fr);
   min-height: 100dvh;
   background: var(--night);
 }
@@ -22,8 +22,10 @@ footer {
 
 .moves { display: flex; justify-content: center; gap: 0.4rem; }
 .moves button { flex-direction: column; gap: 0.2rem; min-width: 4.5rem; height: auto; padding: 0.6rem 0.5rem; }
+.moves button:not(.primary) { background: #ffffff17; }
+.moves button:not(.primary):enabled:hover { background: #ffffff2b; }
 
-@media (max-width: 900px) {
+@media (max-width: 900px), (max-height: 520px) {
   header { grid-template-columns: 1fr auto; padding: 0.4rem 0.25rem 0.4rem 0.75rem; }
   h1 { font-size: 0.95rem; }
   h2 { grid-row: 2; gap: 0 0.4rem; font-size: 0.95rem; }
@@ -32,4 +34,13 @@ footer {
   footer { grid-template-columns: 1fr auto; column-gap: 0.25rem; padding: 0.5rem; }
   footer :global(.keyboard) { grid-area: 1 / 1 / 2 / 3; }
   .moves button { min-width: 3.25rem; padding: 0.4rem; font-size: 0.8rem; }
+}
+
+/* On a phone that's turned sideways, the controls go beside the stage. */
+@media (max-height: 520px) and (min-width: 600px) {
+  main { grid-template: auto 1fr / minmax(0, 1fr) 21rem; }
+  main > :global(.stage) { grid-area: 1 / 1 / 3; }
+  header { grid-template-columns: 1fr; justify-items: center; }
+  h2, nav { grid-area: auto; }
+  footer { align-content: end; }
 }

@@ -47,7 +47,7 @@ view Menu() {
       <Icon name={icons.circle_question_mark}/><span class="wide-only">"How to play"</span>
     </button>
     <button
-      class="ghost icon"
+      class="ghost"
       aria-label={@sound_label}
       data-tip={@sound_label}
       on.click={synthesizer.toggle()}

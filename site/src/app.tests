@@ -125,3 +125,21 @@ test "the prompter gives the next note, and says when par has been missed" {
   expect surtitle(tab)
     == "The prompter whispers, “E5 leads to a finish in 3 breaths. For par, you’d have to undo.”"
 }
+
+test "the tallest tower fits a phone, between the surtitle and the keys" {
+  set_time_limit(120s)
+  tab = open_tab("/?scene=17")
+  tab.resize(360, 680)
+  expect not tab.overflows_horizontally(css("html"))
+  above = tab.bounding_box(css(".surtitle"))
+  keys = tab.bounding_box(css(".keyboard"))
+  expect keys.y + keys.height < 680.0
+  for box in tab.bounding_boxes(css(".glass .reach")) {
+    expect box.y >= above.y + above.height and box.y + box.height <= keys.y and box.width >= 40.0
+  }
+}
+
+test "the page survives a player who presses anything" {
+  set_time_limit(120s)
+  open_tab("/?scene=6").run_random_steps(60)
+}

@@ -13,8 +13,8 @@
 .mark.wet { stroke: #00000059; }
 
 .tag { fill: var(--note); stroke: var(--night); stroke-width: 1.5; }
-text { fill: var(--night); font-size: 16px; font-weight: 800; text-anchor: middle; }
-tspan { font-size: 12px; }
+text { fill: var(--night); font-size: 19px; font-weight: 800; text-anchor: middle; }
+tspan { font-size: 14px; }
 
 .halo { fill: var(--gold); opacity: 0.3; filter: blur(9px); }
 .bow-tie { fill: white; stroke: var(--night); stroke-width: 1.5; stroke-linejoin: round; }

@@ -58,9 +58,9 @@ pub view Glassware(glass: Glass) {
     <path class="bowl" d={bowl(glass.shape)}/>
     <path class="glint" d={glint(glass.shape)}/>
     if glass.is_conductors {
-      <path class="bow-tie" d="M0 -17 L-32 -29 Q-36 -17 -32 -5 L32 -29 Q36 -17 32 -5 Z"/>
+      <path class="bow-tie" d="M0 -17 L-36 -31 Q-40 -17 -36 -3 L36 -31 Q40 -17 36 -3 Z"/>
     }
-    <rect class="tag" x="-17" y="-27" width="34" height="20" rx="10"/>
-    <text y="-11.5">{glass.pitch().letter}<tspan>{glass.pitch().octave}</tspan></text>
+    <rect class="tag" x="-19" y="-28" width="38" height="22" rx="11"/>
+    <text y="-10.5">{glass.pitch().letter}<tspan>{glass.pitch().octave}</tspan></text>
   </g>
 }

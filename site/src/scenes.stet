@@ -8,7 +8,7 @@ pub data Scene { title: Text, advice: Text, par: Int, tower: Tower }
 pub const scenes: List<Scene> = [
   Scene {
     title: "Warming Up",
-    advice: "Each measure of drink lowers a glass by one note. Sing E5, and watch where the top glass spills.",
+    advice: "Shatter every glass but the conductor’s, in the bow tie. Fuller glasses ring lower. Try singing E5.",
     par: 1,
     tower: sketch("""
           g2

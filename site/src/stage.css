@@ -54,19 +54,20 @@
 .wing :global(svg) { position: absolute; bottom: -0.5rem; width: 100%; max-height: 100%; }
 
 .tally { position: relative; grid-area: tally; place-self: end center; margin: 0 0 0.4rem; color: #e7cfb0; font-size: 0.82rem; }
+.tally span { white-space: nowrap; }
 
 /* On a phone the tower takes the whole width, and the cast stands in front of it. */
-@media (max-width: 700px) {
+@media (max-width: 700px), (max-height: 520px) {
   .stage {
     grid-template:
-      "above above above" 5rem
+      "above above above" 4.75rem
       "center center center" minmax(0, 1fr)
-      "left tally right" 5.5rem
-      / 5.5rem 1fr 5.5rem;
+      "left tally right" 4rem
+      / 4.5rem 1fr 4.5rem;
   }
 
-  .boards { height: 7rem; }
-  .curtain, .curtain.right { bottom: 6.5rem; width: 9%; }
+  .boards { height: 5.25rem; }
+  .curtain, .curtain.right { bottom: 4.5rem; width: 9%; }
   .wing :global(svg) { bottom: 0.3rem; max-height: 120%; }
-  .tally { max-width: 11rem; text-align: center; }
+  .tally { max-width: 11rem; font-size: 0.75rem; text-align: center; }
 }

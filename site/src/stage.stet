@@ -32,6 +32,7 @@ view Tally() {
   live tower = show.performance.tower
 
   <p class="tally">
-    "{show.performance.served} measures: {@tower.in_glasses()} in glasses, {@tower.floor} on the floor"
+    "{show.performance.served} measures: "
+    <span>"{@tower.in_glasses()} in glasses, {@tower.floor} on the floor"</span>
   </p>
 }

@@ -4,7 +4,7 @@
 .rail { stroke: var(--brass); stroke-width: 2.5; }
 .base, .saucer { fill: #b58b42; }
 
-.puddle { fill: #e9b765; opacity: 0.6; transition: scale 0.7s ease-out; }
+.puddle { fill: #d8587c; opacity: 0.6; transition: scale 0.7s ease-out; }
 .shine { fill: none; stroke: white; stroke-width: 2; stroke-linecap: round; }
 
 .glass { cursor: pointer; outline: none; touch-action: manipulation; -webkit-tap-highlight-color: transparent; }

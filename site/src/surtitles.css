@@ -12,6 +12,6 @@
   text-wrap: balance;
 }
 
-@media (max-width: 700px) {
+@media (max-width: 700px), (max-height: 520px) {
   .surtitle { padding: 0.4rem 0.6rem; font-size: 0.98rem; }
 }
