@@ -27,5 +27,5 @@ h2, h3 { font-family: var(--font-heading); }
 .note-d6 { --note: #eef2f6; }
 
 dialog { width: 56rem; max-width: calc(100vw - 1.5rem); border: 3px double var(--brass); background: #1f0d17; }
-dialog > header { display: flex; align-items: center; justify-content: space-between; gap: 1rem; }
-dialog h2 { margin: 0; color: var(--gold); font-size: 1.6rem; }
+dialog > header { display: flex; flex-wrap: nowrap; align-items: center; justify-content: space-between; gap: 1rem; }
+dialog h2 { margin: 0; color: var(--gold); font-size: clamp(1.25rem, 4vw, 1.6rem); }

@@ -12,6 +12,17 @@ test "the first scene shows each glass's note, and a dot for it on that key" {
   expect tab.count(css(".key.note-c6 .conductors")) == 1
 }
 
+test "a glass is drawn in its place, and as full as it is" {
+  tab = open_tab("/")
+  expect tab.attribute("The conductor’s flute with 1 of 3 measures rings C6", "transform")
+    == "translate(230 300)"
+  expect tab.texts(css(".glassware.conductors")) == ["C6"]
+
+  // A bowl fills from -31 up to -79. This flute is a third full, and this cocktail glass a quarter.
+  expect (tab.attribute(css(".note-c6 .drink"), "style") else "").contains("-47px")
+  expect (tab.attribute(css(".note-a5 .drink"), "style") else "").contains("-43px")
+}
+
 test "one note clears the first scene" {
   tab = open_tab("/")
   sing(tab, "E5")
@@ -95,7 +106,7 @@ test "pointing at a key shows its first wave, and no more" {
   tab = open_tab("/")
   tab.hover("Sing E5")
   expect tab.texts(css(".doomed text")) == ["E5"]
-  expect tab.texts(css(".forecast .amount")) == ["+1", "+1"]
+  expect tab.texts(css(".retuning")) == ["+1 → E5", "+1 → E5"]
 
   // It runs from the bowl in the middle of the top shelf to the rim that's below and to the left.
   expect tab.attribute(css(".route:first-child"), "d") == "M138 40 Q92 40 92 100 V128"
@@ -109,7 +120,8 @@ test "tapping a glass shows the spill of every glass that shares its note" {
   tab = open_tab("/")
   tab.click("A goblet with 1 of 5 measures rings F5")
   expect tab.texts(css(".doomed text")) == ["F5", "F5", "F5"]
-  expect tab.texts(css(".forecast .amount")) == List.filled(7, "+1")
+  expect tab.texts(css(".retuning")) == ["+1 → G5", "+1 → B5"]
+  expect tab.count(css(".route")) == 7
   tab.click("Sing F5")
   expect tab.count(css(".route")) == 0
 }

@@ -1,5 +1,5 @@
 .score { display: grid; justify-items: center; margin: 0; }
-svg { height: 4.25rem; }
+svg { max-width: 95%; height: 4.25rem; }
 figcaption { margin: 0; color: var(--faded); font: 1.05rem var(--font-heading); white-space: nowrap; }
 b { color: var(--ivory); }
 

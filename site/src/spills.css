@@ -1,4 +1,4 @@
-.splash, .forecast { pointer-events: none; }
+.splash, .routes, .retuning { pointer-events: none; }
 
 .route { fill: none; stroke: var(--note); stroke-width: 4; stroke-dasharray: 0 8; stroke-linecap: round; }
 
@@ -11,25 +11,17 @@
   animation: pour 0.85s ease-in both;
 }
 
-.overflow .stream { animation-delay: 0.35s; animation-duration: 0.5s; }
+.stream.overflow { animation-delay: 0.35s; animation-duration: 0.5s; }
 
-.amount {
-  fill: white;
-  stroke: var(--night);
-  stroke-width: 4;
-  paint-order: stroke;
-  font-size: 17px;
-  font-weight: 800;
-  text-anchor: middle;
-}
+.retuning rect { fill: var(--night); stroke: var(--note); }
+.retuning text { fill: white; font-size: 16px; font-weight: 700; text-anchor: middle; }
+.retuning tspan { fill: var(--note); }
 
-.splash .amount { animation: pop 0.75s 0.3s both; }
 .flash { fill: var(--note); animation: flash 0.35s ease-out both; }
 .shard { fill: #eaf2ff; animation: fly 1s both; }
 .shard.wet { fill: var(--note); }
 
 @keyframes pour { from { stroke-dashoffset: 0.85; } to { stroke-dashoffset: -1.05; } }
-@keyframes pop { 0%, 100% { opacity: 0; } 20%, 80% { opacity: 1; } }
 @keyframes flash { from { opacity: 0.7; scale: 0.5; } to { opacity: 0; scale: 1.5; } }
 
 @keyframes fly {

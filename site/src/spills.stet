@@ -21,34 +21,36 @@ fn course(pour: Pour, floor_y: Int) -> Text {
 pub view Splash(wave: Wave, floor_y: Int) {
   <g class="splash note-{wave.note.name}" aria-hidden="true">
     for i, pour in wave.pours key i {
-      <g class.overflow={not wave.broken.any(glass => glass.place == pour.stream.from)}>
-        <path
-          class="stream"
-          d={course(pour, floor_y)}
-          pathLength="1"
-          stroke-width={2 + pour.stream.measures * 3}
-        />
-        <Amount pour={pour} floor_y={floor_y}/>
-      </g>
+      <path
+        class="stream"
+        class.overflow={not wave.broken.any(glass => glass.place == pour.stream.from)}
+        d={course(pour, floor_y)}
+        pathLength="1"
+        stroke-width={3 + pour.stream.measures * 3}
+      />
     }
     for glass in wave.broken key glass.place { <Shards glass={glass}/> }
   </g>
 }
 
-pub view Forecast(wave: Wave, floor_y: Int) {
-  <g class="forecast note-{wave.note.name}" aria-hidden="true">
+// The courses that a wave's drink would take.
+pub view Routes(wave: Wave, floor_y: Int) {
+  <g class="routes note-{wave.note.name}" aria-hidden="true">
     for i, pour in wave.pours key i { <path class="route" d={course(pour, floor_y)}/> }
-    for i, pour in wave.pours key i { <Amount pour={pour} floor_y={floor_y}/> }
   </g>
 }
 
-// It leans toward the side that the drink comes from, so that two for one glass don't overlap.
-view Amount(pour: Pour, floor_y: Int) {
-  live lean = (pour.stream.from.column - pour.stream.column) * 20
-
-  <text class="amount" x={column_x(pour.stream.column) + @lean} y={landing_y(pour, floor_y) - 10}>
-    "+{pour.stream.measures}"
-  </text>
+// What each glass would gain from a wave, and the note that it would then ring.
+pub view Retunings(wave: Wave) {
+  for glass in wave.after.glasses key glass.place {
+    gain = wave.gain_at(glass.place)
+    if gain > 0 {
+      <g class="retuning note-{glass.pitch().name}" transform={move_to(glass.place)}>
+        <rect x="-41" y="-93" width="82" height="23" rx="6"/>
+        <text y="-76">"+{gain} → " <tspan>{glass.pitch().label()}</tspan></text>
+      </g>
+    }
+  }
 }
 
 view Shards(glass: Glass) {

@@ -53,8 +53,12 @@
 .wing.right { grid-area: right; }
 .wing :global(svg) { position: absolute; bottom: -0.5rem; width: 100%; max-height: 100%; }
 
-.tally { position: relative; grid-area: tally; place-self: end center; margin: 0 0 0.4rem; color: #e7cfb0; font-size: 0.82rem; }
+.tally { z-index: 1; text-shadow: 0 0 3px black; grid-area: tally; place-self: end center; margin: 0 0 0.4rem; color: #e7cfb0; font-size: 0.82rem; }
 .tally span { white-space: nowrap; }
+
+@media (orientation: portrait) {
+  .stage { grid-template-columns: 17% 64% 17%; }
+}
 
 /* On a phone the tower takes the whole width, and the cast stands in front of it. */
 @media (max-width: 700px), (max-height: 520px) {

@@ -3,7 +3,7 @@ import ./glass { Glass }
 import ./glassware { BowlOutlines, Glassware, describe }
 import ./layout { column_x, move_to, shelf_y }
 import ./show
-import ./spills { Forecast, Splash }
+import ./spills { Retunings, Routes, Splash }
 import ./tower { Tower }
 
 pub view Stand() {
@@ -25,10 +25,11 @@ pub view Stand() {
       <path class="base" d="M-56 2 Q-8 -4 -4 -28 H4 Q8 -4 56 2 Q0 9 -56 2 Z"/>
     </g>
     <Shelves tower={show.scene.tower}/>
+    if show.preview is some(wave) { <Routes wave={wave} floor_y={@floor_y}/> }
     for glass in show.standing key glass.place {
       <StandingGlass glass={glass}/>
     }
-    if show.preview is some(wave) { <Forecast wave={wave} floor_y={@floor_y}/> }
+    if show.preview is some(wave) { <Retunings wave={wave}/> }
     if show.wave is some(wave) {
       <Splash key={wave.after.glasses.size} wave={wave} floor_y={@floor_y}/>
     }

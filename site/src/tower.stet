@@ -83,6 +83,11 @@ pub fn Tower.wave(self, note: Note) -> Wave {
   claim result.after.all_drink() == @all_drink()
   claim result.after.floor >= @floor
 
+  // A glass that survives loses none of its drink, so its pitch never rises.
+  claim every i, glass in @glasses.filter(glass => glass.pitch() != note) {
+    result.after.glasses[i].measures >= glass.measures
+  }
+
   var broken = List<Glass>(), standing = List<Glass>()
   var falling = List<Stream>(), pours = List<Pour>()
   for at, glass in @glasses {
@@ -102,4 +107,11 @@ pub fn Tower.wave(self, note: Note) -> Wave {
   for stream in falling { pours.push(Pour { stream, into: none }) }
   floor = @floor + falling.sum(stream => stream.measures)
   Wave { note, broken, pours, after: Tower { glasses: standing, floor } }
+}
+
+// How much was poured in at this place, less how much left it.
+pub fn Wave.gain_at(self, place: Place) -> Int {
+  poured_in = @pours.filter(pour => pour.into == place)
+  poured_out = @pours.filter(pour => pour.stream.from == place)
+  poured_in.sum(pour => pour.stream.measures) - poured_out.sum(pour => pour.stream.measures)
 }

@@ -82,11 +82,8 @@ test "the pours that a wave reports account for each change" (
   tower = tower_of(slots)
   wave = tower.wave(note)
   for glass in tower.glasses {
-    gained = wave.pours.filter(pour => pour.into == glass.place).sum(pour => pour.stream.measures)
-    lost =
-      wave.pours.filter(pour => pour.stream.from == glass.place).sum(pour => pour.stream.measures)
     left = wave.after.glasses.first_where(other => other.place == glass.place)?.measures else 0
-    expect left == glass.measures + gained - lost
+    expect left == glass.measures + wave.gain_at(glass.place)
   }
 
   expect wave.after.floor
