@@ -126,6 +126,20 @@ test "tapping a glass shows the spill of every glass that shares its note" {
   expect tab.count(css(".route")) == 0
 }
 
+test "a tapped glass takes the preview from a key that the pointer is resting on" {
+  tab = open_tab("/")
+  tab.hover("Sing E5")
+  tab.press_in("A cocktail glass with 1 of 4 measures rings A5", "enter")
+  expect tab.texts(css(".doomed text")) == ["A5"]
+}
+
+test "the puddle is as large as what's on the floor" {
+  tab = open_tab("/")
+  expect tab.attribute(css(".puddle"), "style") == "scale: 0;"
+  sing(tab, "A5")
+  expect tab.attribute(css(".puddle"), "style") == "scale: 0.25;"
+}
+
 test "the prompter gives the next note, and says when par has been missed" {
   tab = open_tab("/")
   tab.click("Hint")
