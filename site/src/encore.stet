@@ -3,6 +3,7 @@ import random
 import ./glass { Glass, Shape }
 import ./scenes { Scene, scenes }
 import ./solver { shortest_aria }
+import ./tower { Tower }
 
 const revisions = 80
 
@@ -14,9 +15,10 @@ pub fn compose(number: Int) -> Scene {
   model = models[rng.below(models.size)]
   var tower = model.tower, par = model.par
   for revision in 0..revisions {
-    var draft = tower
-    at = revision % draft.glasses.size
-    draft.glasses[at] = swapped(draft.glasses[at], edit rng)
+    var glasses = tower.glasses
+    at = revision % glasses.size
+    glasses[at] = swapped(glasses[at], edit rng)
+    draft = Tower(glasses)
     if shortest_aria(draft) is some(aria) and 3 <= aria.size <= 5 {
       tower = draft
       par = aria.size

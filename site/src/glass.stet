@@ -10,6 +10,10 @@ pub table Shape | title: Str       | capacity: Int | empty_pitch: Note {
 // Row 0 is the top shelf. The shelves are staggered, so neighbors on one are two columns apart.
 pub data Place { row: Int, column: Int }
 
+pub fn Place.comes_before(self, other: Place) -> Bool {
+  @row < other.row or (@row == other.row and @column < other.column)
+}
+
 pub data Glass { place: Place, shape: Shape, measures: Int, is_conductors: Bool = false }
   where 0 <= measures <= shape.capacity
 

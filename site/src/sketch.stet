@@ -1,13 +1,22 @@
 // Towers that are written out as text, for the scenes and the tests.
 import ./glass { Glass, Place, Shape }
-import ./tower { Tower }
+import ./tower { Tower, is_in_shelf_order }
 
 // Each line is a shelf, and two characters make a column. "g3" is a goblet that holds three
 // measures, "c" is a cocktail glass and "f" a flute, and a "*" follows the conductor's.
 pub fn sketch(picture: Str) -> Tower {
   var glasses = List<Glass>()
   for row, line in picture.lines() {
+    invariant is_in_shelf_order(glasses) and every glass in glasses { glass.place.row < row }
+
     for at, letter in line.bytes {
+      invariant is_in_shelf_order(glasses)
+      // A digit follows each letter, so the next letter is in a later column.
+      invariant every glass in glasses {
+        next = if at < line.size and shape_for(line[at]) is none { at + 1 } else { at }
+        glass.place.row < row or (glass.place.row == row and glass.place.column < next / 2)
+      }
+
       shape = shape_for(letter) else continue
       measures = line[at + 1].to_digit(10) else panic("a glass has no number after it")
       glasses.push(Glass {
@@ -19,7 +28,7 @@ pub fn sketch(picture: Str) -> Tower {
     }
   }
 
-  Tower { glasses }
+  Tower(glasses)
 }
 
 table shape_for(letter: u8) -> Shape? {

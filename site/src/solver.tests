@@ -23,13 +23,11 @@ fn can_clear_within(performance: Performance, breaths: Int) -> Bool {
 
 test "it agrees with trying every aria" (slots: [(Shape, u8); 6], conductors: u8) {
   places = sketch("    g0\n  g0  g0\ng0  g0  g0").glasses.map(glass => glass.place)
-  tower = Tower {
-    glasses: List.filled_by(6, i => {
-      (shape, fill) = slots[i]
-      measures = Int(fill) % (shape.capacity + 1)
-      Glass { place: places[i], shape, measures, is_conductors: i == conductors % 6 }
-    }),
-  }
+  tower = Tower(List.filled_by(6, i => {
+    (shape, fill) = slots[i]
+    measures = Int(fill) % (shape.capacity + 1)
+    Glass { place: places[i], shape, measures, is_conductors: i == conductors % 6 }
+  }))
 
   var performance = Performance(tower)
   aria = shortest_aria(tower) else {

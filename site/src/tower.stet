@@ -2,9 +2,23 @@
 import ./glass { Glass, Place }
 import ./note { Note }
 
-// `glasses` are those still standing, listed from the top shelf down. `floor` counts the measures
-// that have been spilled on it.
-pub data Tower { glasses: List<Glass>, floor: Int = 0 }
+// `glasses` are those still standing. `floor` counts the measures that have been spilled on it.
+pub type Tower { pub readonly glasses: List<Glass>, pub readonly floor: Int }
+  // A wave visits each glass once, so it has to meet a spill before the glasses that catch it.
+  claim is_in_shelf_order(@glasses)
+
+// From the top shelf down and from left to right, with no two in the same place.
+pub fn is_in_shelf_order(glasses: [Glass]) -> Bool {
+  every later in 0..glasses.size {
+    every earlier in 0..later { glasses[earlier].place.comes_before(glasses[later].place) }
+  }
+}
+
+pub fn Tower.new(take glasses: List<Glass>, floor: Int = 0) -> Tower {
+  proved require is_in_shelf_order(glasses)
+
+  Tower { glasses, floor }
+}
 
 // Drink that has left the glass at `from`, and is falling down a column.
 pub data Stream { from: Place, column: Int, measures: Int } where measures > 0

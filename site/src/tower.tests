@@ -37,6 +37,14 @@ test "a glass that's filled onto the note waits for the next wave" {
   expect wave.broken.size == 1 and wave.after.rings_at(:e5)
 }
 
+test "glasses are out of order if the top one is last, or if two share a place" {
+  [top, left, right] = sketch("  g2\ng1  f1*").glasses else panic("that's three glasses")
+  expect is_in_shelf_order([top, left, right]) and is_in_shelf_order([])
+  expect not is_in_shelf_order([left, right, top])
+  expect not is_in_shelf_order([top, right, left])
+  expect not is_in_shelf_order([top, left, left])
+}
+
 // Fills five columns a shelf at a time, leaving a gap for each none.
 fn tower_of(slots: [(Shape, u8)?]) -> Tower {
   var glasses = List<Glass>()
@@ -46,7 +54,7 @@ fn tower_of(slots: [(Shape, u8)?]) -> Tower {
     glasses.push(Glass { place, shape, measures: Int(fill) % (shape.capacity + 1) })
   }
 
-  Tower { glasses }
+  Tower(glasses)
 }
 
 // A slow model, which pours one measure at a time into the nearest glass that's beneath it.
