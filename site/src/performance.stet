@@ -68,6 +68,9 @@ pub fn Performance.sustain(edit self) {
     none => identical(self, old self)
   }
 
+  // The drink goes where one wave sends it.
+  claim if old @held is some(breath) { @tower == (old @tower).wave(breath.note).after }
+
   // She keeps to the same note, for just as long as some glass rings at it.
   claim if old @held is some(breath) {
     if @held is some(still) { still.note == breath.note } else { not @tower.rings_at(breath.note) }

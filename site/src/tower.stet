@@ -39,11 +39,61 @@ spec fn contents(glasses: [Glass]) -> Int { glasses.sum(glass => glass.measures)
 
 spec fn volume(streams: [Stream]) -> Int { streams.sum(stream => stream.measures) }
 
+// How much of a spill goes down the column that's `offset` to the right of its glass.
+spec fn share(spilled: Int, offset: Int) -> Int {
+  if offset == -1 or offset == 1 { spilled / 2 } else if offset == 0 { spilled % 2 } else { 0 }
+}
+
+spec fn Stream.measures_along(self, from: Place, column: Int) -> Int {
+  if @from == from and @column == column { @measures } else { 0 }
+}
+
+spec fn falling_from(streams: [Stream], from: Place, column: Int) -> Int {
+  streams.sum(stream => stream.measures_along(from, column))
+}
+
+spec fn poured_from(pours: [Pour], from: Place, column: Int) -> Int {
+  pours.sum(pour => pour.stream.measures_along(from, column))
+}
+
+spec fn poured_into(pours: [Pour], into: Place?) -> Int {
+  pours.sum(pour => if pour.into == into { pour.stream.measures } else { 0 })
+}
+
+spec fn is_beneath(place: Place, stream: Stream) -> Bool {
+  place.column == stream.column and place.row > stream.from.row
+}
+
+// Whether it ends in the first of these glasses that's beneath it, or on the floor if none is.
+spec fn Pour.stops_at_first(self, glasses: [Glass]) -> Bool {
+  match @into {
+    some(place) => is_beneath(place, @stream)
+      and (any glass in glasses { glass.place == place })
+      and every glass in glasses {
+        if is_beneath(glass.place, @stream) { glass.place.row >= place.row }
+      }
+    none => every glass in glasses { not is_beneath(glass.place, @stream) }
+  }
+}
+
+// A glass that bursts spills all that it held, and any other spills what it has no room for.
+spec fn spilled(glass: Glass, note: Note, pours: [Pour]) -> Int {
+  if glass.pitch() == note { return glass.measures }
+  max(0, glass.measures + poured_into(pours, glass.place) - glass.shape.capacity)
+}
+
 // Drink leaves a glass in equal halves to the left and right, and an odd measure drips straight
 // down.
 fn split(from: Place, measures: Int) -> List<Stream> {
   require measures >= 0
   claim volume(result) == measures
+  claim every stream in result { stream.from == from }
+  claim every source: Place {
+    every column: Int {
+      falling_from(result, source, column)
+        == if source == from { share(measures, column - from.column) } else { 0 }
+    }
+  }
 
   var streams = List<Stream>()
   half = measures / 2
@@ -64,10 +114,37 @@ fn Stream.is_over(self, place: Place) -> Bool { @column == place.column and @fro
 // Ends the streams that fall on this place, and returns how much they brought.
 fn catch_streams(place: Place, edit falling: List<Stream>, edit pours: List<Pour>) -> Int {
   claim result >= 0 and volume(falling) + result == volume(old falling)
+  claim falling == (old falling).filter(stream => not is_beneath(place, stream))
+  claim pours
+    == old pours + (old falling)
+      .filter(stream => is_beneath(place, stream))
+      .map(stream => Pour { stream, into: place })
+  claim every into: Place? {
+    poured_into(pours, into)
+      == poured_into(old pours, into) + if into == place { result } else { 0 }
+  }
+
+  claim every from: Place {
+    every column: Int {
+      poured_from(pours, from, column) + falling_from(falling, from, column)
+        == poured_from(old pours, from, column) + falling_from(old falling, from, column)
+    }
+  }
 
   var caught = 0, passing = List<Stream>()
   for at, stream in falling {
     invariant caught >= 0 and volume(passing) + caught == volume(falling[..at])
+    invariant every into: Place? {
+      poured_into(pours, into)
+        == poured_into(old pours, into) + if into == place { caught } else { 0 }
+    }
+
+    invariant every from: Place {
+      every column: Int {
+        poured_from(pours, from, column) + falling_from(passing, from, column)
+          == poured_from(old pours, from, column) + falling_from(falling[..at], from, column)
+      }
+    }
 
     if stream.is_over(place) {
       caught += stream.measures
@@ -102,10 +179,70 @@ pub fn Tower.wave(self, note: Note) -> Wave {
     result.after.glasses[i].measures >= glass.measures
   }
 
+  // Drink comes only out of glasses. Half goes to each side, and an odd measure straight down.
+  claim every pour in result.pours {
+    any glass in @glasses { glass.place == pour.stream.from }
+  }
+
+  claim every glass in @glasses {
+    every column: Int {
+      poured_from(result.pours, glass.place, column)
+        == share(spilled(glass, note, result.pours), column - glass.place.column)
+    }
+  }
+
+  // It lands in the first glass that's left beneath it, and reaches the floor only if there's none.
+  claim every pour in result.pours { pour.stops_at_first(result.after.glasses) }
+
+  // A glass keeps what lands in it, up to its brim, and the floor gains just what lands there.
+  claim every i, glass in @glasses.filter(glass => glass.pitch() != note) {
+    result.after.glasses[i].measures
+      == min(glass.measures + poured_into(result.pours, glass.place), glass.shape.capacity)
+  }
+
+  claim result.after.floor == @floor + poured_into(result.pours, none)
+
   var broken = List<Glass>(), standing = List<Glass>()
   var falling = List<Stream>(), pours = List<Pour>()
   for at, glass in @glasses {
     invariant contents(standing) + volume(falling) == contents(@glasses[..at])
+    invariant is_in_shelf_order(standing)
+    invariant every left in standing {
+      every later in at..@glasses.size { left.place.comes_before(@glasses[later].place) }
+    }
+
+    invariant poured_into(pours, none) == 0
+    invariant every later in at..@glasses.size { poured_into(pours, @glasses[later].place) == 0 }
+    invariant every stream in falling {
+      any source in @glasses { source.place == stream.from }
+    }
+
+    invariant every pour in pours {
+      any source in @glasses { source.place == pour.stream.from }
+    }
+
+    invariant every stream in falling {
+      every left in standing { not is_beneath(left.place, stream) }
+    }
+
+    invariant every pour in pours { pour.into is not none and pour.stops_at_first(standing) }
+    invariant every i, source in @glasses {
+      every column: Int {
+        poured_from(pours, source.place, column) + falling_from(falling, source.place, column)
+          == if i < at {
+            share(spilled(source, note, pours), column - source.place.column)
+          } else {
+            0
+          }
+      }
+    }
+
+    invariant standing.size == @glasses[..at].filter(other => other.pitch() != note).size
+    invariant every i, was in @glasses[..at].filter(other => other.pitch() != note) {
+      standing[i].place == was.place
+        and standing[i].measures
+          == min(was.measures + poured_into(pours, was.place), was.shape.capacity)
+    }
 
     if glass.pitch() == note {
       broken.push(glass)
@@ -118,7 +255,29 @@ pub fn Tower.wave(self, note: Note) -> Wave {
     }
   }
 
-  for stream in falling { pours.push(Pour { stream, into: none }) }
+  spec caught = pours
+  for at, stream in falling {
+    invariant every into: Place? {
+      poured_into(pours, into)
+        == poured_into(caught, into) + if into is none { volume(falling[..at]) } else { 0 }
+    }
+
+    invariant every from: Place {
+      every column: Int {
+        poured_from(pours, from, column)
+          == poured_from(caught, from, column) + falling_from(falling[..at], from, column)
+      }
+    }
+
+    invariant every pour in pours {
+      any source in @glasses { source.place == pour.stream.from }
+    }
+
+    invariant every pour in pours { pour.stops_at_first(standing) }
+
+    pours.push(Pour { stream, into: none })
+  }
+
   floor = @floor + falling.sum(stream => stream.measures)
   Wave { note, broken, pours, after: Tower { glasses: standing, floor } }
 }
