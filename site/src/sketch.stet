@@ -10,8 +10,6 @@ pub fn sketch(picture: Str) -> Tower {
     invariant is_in_shelf_order(glasses) and every glass in glasses { glass.place.row < row }
 
     for at, letter in line.bytes {
-      invariant is_in_shelf_order(glasses)
-
       // A digit follows each letter, so the next letter is in a later column.
       invariant every glass in glasses {
         next = if at < line.size and shape_for(line[at]) is none { at + 1 } else { at }

@@ -211,8 +211,11 @@ pub fn Tower.wave(self, note: Note) -> Wave {
       every later in at..@glasses.size { left.place.comes_before(@glasses[later].place) }
     }
 
+    // Nothing has landed yet on the floor, or in a glass that's still to come.
     invariant poured_into(pours, none) == 0
     invariant every later in at..@glasses.size { poured_into(pours, @glasses[later].place) == 0 }
+
+    // All the drink that has moved came out of a glass.
     invariant every stream in falling {
       any source in @glasses { source.place == stream.from }
     }
@@ -221,11 +224,14 @@ pub fn Tower.wave(self, note: Note) -> Wave {
       any source in @glasses { source.place == pour.stream.from }
     }
 
+    // No stream has gone past a glass.
     invariant every stream in falling {
       every left in standing { not is_beneath(left.place, stream) }
     }
 
     invariant every pour in pours { pour.into is not none and pour.stops_at_first(standing) }
+
+    // Each glass so far has spilled its shares, which have either landed or are still falling.
     invariant every i, source in @glasses {
       every column: Int {
         poured_from(pours, source.place, column) + falling_from(falling, source.place, column)
@@ -237,6 +243,7 @@ pub fn Tower.wave(self, note: Note) -> Wave {
       }
     }
 
+    // Each survivor so far holds all that it's going to.
     invariant standing.size == @glasses[..at].filter(other => other.pitch() != note).size
     invariant every i, was in @glasses[..at].filter(other => other.pitch() != note) {
       standing[i].place == was.place
@@ -255,6 +262,7 @@ pub fn Tower.wave(self, note: Note) -> Wave {
     }
   }
 
+  // What no glass caught reaches the floor.
   spec caught = pours
   for at, stream in falling {
     invariant every into: Place? {
