@@ -20,8 +20,12 @@ pub type Performance {
   claim @tower.all_drink() == @served
   // She holds a note only while there's a glass for it to break.
   claim if @held is some(breath) { @tower.rings_at(breath.note) }
+  // No method can make up for lost drink by changing what was served.
+  claim every method { @served == old @served }
 
 pub fn Performance.new(tower: Tower) -> Performance {
+  claim result.tower == tower and result.aria.is_empty() and result.held is none
+
   Performance { tower, served: tower.in_glasses() + tower.floor }
 }
 
@@ -29,6 +33,13 @@ pub fn Performance.outcome(self) -> Outcome {
   // Nobody wins by breaking the conductor's glass, or with another left standing.
   claim (result == :cleared)
     == (@tower.glasses.size > 0 and every glass in @tower.glasses { glass.is_conductors })
+
+  // An attempt is lost only if his glass is gone, or another has sunk to B4.
+  spec is_spared = any glass in @tower.glasses { glass.is_conductors }
+  claim (result == :disgraced) == not is_spared
+  claim (result == :drowned)
+    == (is_spared
+      and any glass in @tower.glasses { not glass.is_conductors and glass.pitch() == :b4 })
 
   glasses = @tower.glasses
   if not glasses.any(glass => glass.is_conductors) { return :disgraced }
@@ -52,6 +63,7 @@ pub fn Performance.can_sing(self) -> Bool { @held is none and @outcome() == :unf
 // Starts a breath, or returns false. A note that would break nothing doesn't cost one.
 pub fn Performance.begin(edit self, note: Note) -> Bool {
   claim result == old (@can_sing() and vocal_range.has(note) and @tower.rings_at(note))
+  claim if result { old @held is none and old @outcome() == :unfinished }
   claim if result { @held == Breath { note } } else { @held == old @held }
   claim identical(@tower, old @tower) and @aria == old @aria
 
@@ -76,6 +88,12 @@ pub fn Performance.sustain(edit self) {
     if @held is some(still) { still.note == breath.note } else { not @tower.rings_at(breath.note) }
   }
 
+  // However long its chain, a breath is counted once, when it ends.
+  claim if old @held is some(breath) {
+    ended: List<Note> = if @held is none { [breath.note] } else { [] }
+    @aria.map(sung => sung.note) == (old @aria).map(sung => sung.note) + ended
+  }
+
   var breath = @held else return
   wave = @tower.wave(breath.note)
   breath.shattered += wave.broken.size
@@ -91,9 +109,19 @@ pub fn Performance.sustain(edit self) {
 // Sings a whole breath at once.
 pub fn Performance.sing(edit self, note: Note) -> Bool {
   claim terminates
+  claim if result {
+    @held is none and not @tower.rings_at(note) and @aria.size == old @aria.size + 1
+  } else {
+    identical(self, old self)
+  }
 
   if not @begin(note) { return false }
   while @held is not none {
+    invariant match @held {
+      some(breath) => breath.note == note and @aria.size == old @aria.size
+      none => not @tower.rings_at(note) and @aria.size == old @aria.size + 1
+    }
+
     decreases @tower.glasses.size
 
     @sustain()
