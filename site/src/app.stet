@@ -1,6 +1,7 @@
 // A puzzle in which a soprano shatters a tower of glasses, in as few breaths as she can.
 import icons { Icon }
 import widgets/tooltips
+import ./career
 import ./commands
 import ./evening
 import ./help { Help }
@@ -13,6 +14,9 @@ import ./stage { Stage }
 import ./synthesizer { Synthesizer }
 
 with Speakers = Synthesizer {}
+
+// Nothing but a win and the sound switch can change what's saved.
+claim never uses Storage.set except [career.record, synthesizer.toggle]
 
 type Booklet = program | help
 

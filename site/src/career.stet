@@ -7,6 +7,21 @@ import ./scenes { Scene, scenes }
 data Career { fewest_breaths: Map<Text, u16> = Map() }
 Career is Json
 
+fn Career.keep_best(edit self, title: Str, breaths: u16) {
+  // This result is kept, unless the scene already has a better one.
+  claim @fewest_breaths.get(title) == match (old @fewest_breaths).get(title) {
+    some(best) if best < breaths => best
+    else => breaths
+  }
+
+  // No result is ever lost or made worse, and no other scene's changes.
+  claim every other, best in old @fewest_breaths {
+    @fewest_breaths.get(other) is some(now) and now <= best and (other == title or now == best)
+  }
+
+  @fewest_breaths[title] = min(breaths, @fewest_breaths.get(title) else breaths)
+}
+
 live saved = storage.slot("career", Career {})
 
 pub live total_roses = scenes.sum(scene => roses(scene))
@@ -20,7 +35,5 @@ pub fn roses(scene: Scene) -> Int {
 // Encores aren't kept, since there's no end to them.
 pub fn record(title: Text, breaths: u16) {
   if not scenes.any(scene => scene.title == title) { return }
-  @saved.change(
-    it => it.fewest_breaths[title] = min(breaths, it.fewest_breaths.get(title) else breaths)
-  )
+  @saved.change(it => it.keep_best(title, breaths))
 }

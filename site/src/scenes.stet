@@ -2,7 +2,8 @@
 import ./sketch { sketch }
 import ./tower { Tower }
 
-// `par` is the fewest breaths that clear the tower.
+// `par` is the fewest breaths that clear the tower. Players' results are saved by `title`, so a scene
+// that's renamed has to go on finding them under the old one (career.tests).
 pub data Scene { title: Text, advice: Text, par: Int, tower: Tower }
 
 pub const scenes: List<Scene> = [
@@ -215,4 +216,8 @@ pub const scenes: List<Scene> = [
 ]
 
 // The audience throws three roses for par, two for one breath more, and one for any other win.
-pub fn Scene.roses_for(self, breaths: Int) -> Int { (3 - (breaths - @par)).clamp(1, 3) }
+pub fn Scene.roses_for(self, breaths: Int) -> Int {
+  claim result == if breaths <= @par { 3 } else if breaths == @par + 1 { 2 } else { 1 }
+
+  (3 - (breaths - @par)).clamp(1, 3)
+}

@@ -1,0 +1,91 @@
+import test_tabs { BrowserTab, css, open_blank_tab, open_tab }
+import ./helpers { Silence, sing }
+import ./speakers { Speakers }
+
+with Speakers = Silence {}
+
+// Each scene's key in the saves that players already have, and the breaths that earned them three
+// roses. If a test of these fails, they'd lose roses, so mend the code and leave this list alone.
+const saved_at_par: List<(Text, Int)> = [
+  ("Warming Up", 1),
+  ("First Things First", 2),
+  ("The Maestro’s Note", 3),
+  ("Out of Reach", 3),
+  ("My Cup Runneth Over", 3),
+  ("Basso Profondo", 3),
+  ("The Diamond", 4),
+  ("Top Heavy", 4),
+  ("Duet", 4),
+  ("The Hourglass", 3),
+  ("Brindisi", 4),
+  ("The Wine Rack", 5),
+  ("Coloratura", 4),
+  ("The Crown", 5),
+  ("The Chandelier", 5),
+  ("Triumphal Arch", 6),
+  ("The Mad Scene", 2),
+  ("Bring Down the House", 6),
+]
+
+// This is written by hand, so that it doesn't follow a change to the format.
+fn save_of(results: [(Text, Int)]) -> Text {
+  entries = results.map(((title, breaths)) => "\"{title}\":{breaths}")
+  `{"fewest_breaths":{` + entries.join(",") + "}}"
+}
+
+fn return_with(results: [(Text, Int)]) -> BrowserTab {
+  tab = open_blank_tab()
+  tab.store(:local, "career", save_of(results))
+  tab.visit("/")
+  tab
+}
+
+test "no two scenes share a title, and so their roses" {
+  expect Set.of(scenes.map(scene => scene.title)).size == scenes.size
+}
+
+test "a player who saved every rose still has them" with test_tabs {
+  tab = return_with(saved_at_par)
+  tab.click("Program")
+  expect tab.is_visible("You have 54 of 54 roses.")
+}
+
+test "each saved result still belongs to its own scene" with test_tabs {
+  tab = open_tab("/")
+  tab.click("Program")
+  for index, (title, par) in saved_at_par {
+    tab.store(:local, "career", save_of([(title, par + 1)]))
+    entry = ".acts > :nth-child({index / 6 + 1}) .entry:nth-of-type({index % 6 + 1})"
+    expect tab.name_of(css("{entry} .roses")) == "2 of 3 roses"
+    expect tab.is_visible("You have 2 of 54 roses.")
+  }
+}
+
+test "a win improves its own result, and keeps the rest, even one for an unknown scene"
+    with test_tabs {
+  tab = return_with([("The Crown", 5), ("Warming Up", 3), ("From a Later Version", 4)])
+  tab.visit("/?scene=1")
+  sing(tab, "E5")
+  expect tab.stored(:local, "career")
+    == save_of([("The Crown", 5), ("Warming Up", 1), ("From a Later Version", 4)])
+}
+
+test "roses outlast Undo, Start over and a later loss" with test_tabs {
+  tab = open_tab("/")
+  sing(tab, "E5")
+  tab.click(each("Undo", "Start over"))
+  sing(tab, "C6")
+  expect tab.stored(:local, "career") == save_of([("Warming Up", 1)])
+}
+
+test "two tabs that are singing at once both keep their roses" with test_tabs {
+  first = open_tab("/?scene=1")
+  second = open_tab("/?scene=2")
+  sing(second, "B5")
+  first.click("Sing E5")
+  sing(second, "D5")
+  for tab in [first, second, open_tab("/")] {
+    tab.click("Program")
+    expect tab.is_visible("You have 6 of 54 roses.")
+  }
+}
