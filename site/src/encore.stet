@@ -7,12 +7,15 @@ import ./tower { Tower }
 
 const revisions = 80
 
+// The scenes that an encore can start from.
+fn models() -> List<Scene> { scenes.filter(scene => 9 <= scene.tower.glasses.size <= 14) }
+
 // The same number always gives the same tower. It starts as one from the program, whose glasses are
 // then swapped at random. A swap is kept only if the tower can still be cleared in a few breaths.
 pub fn compose(number: Int) -> Scene {
   var rng = random.new(number)
-  models = scenes.filter(scene => 9 <= scene.tower.glasses.size <= 14)
-  model = models[rng.below(models.size)]
+  choices = models()
+  model = choices[rng.below(choices.size)]
   var tower = model.tower, par = model.par
   for revision in 0..revisions {
     var glasses = tower.glasses

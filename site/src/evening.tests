@@ -102,3 +102,9 @@ test "an encore's address gives a friend the same tower, and the prompter gets t
   friend.click("Encore!")
   expect friend.address() != tab.address() and friend.is_enabled("Hint")
 }
+
+test "an encore's address that was shared long ago still opens the same tower" {
+  tab = open_tab("/?encore=7")
+  expect tab.is_visible("No. 7") and tab.is_visible("0 breaths · par 5")
+  expect tags(tab) == "E5 C6 F5 E5 F5 F5 F5 A5 C6 C5 G5 B5"
+}
