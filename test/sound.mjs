@@ -1,0 +1,108 @@
+#!/usr/bin/env node
+// Plays the built page in Chromium, and measures the sound that comes out of it.
+import assert from "node:assert/strict";
+import { readFile } from "node:fs/promises";
+import { after, test } from "node:test";
+import { launch } from "./chromium.mjs";
+
+// A semitone is 100 cents. A peak of 1 is as loud as a speaker goes.
+const toleranceCents = 10;
+const audiblePeak = 0.05;
+const silentPeak = 0.00001;
+
+const recorder = await readFile(new URL("recorder.js", import.meta.url), "utf8");
+const chromium = await launch(process.env.SITE, recorder);
+after(() => chromium.close());
+
+// A test that can open tabs, each of which has the recorder's methods.
+function listen(title, steps) {
+  const methods = ["click", "press", "wait", "labels", "text", "stop", "peak", "pitch"];
+  const remote = (evaluate) => (name) => [
+    name,
+    (...args) => evaluate(`recorder.${name}(...${JSON.stringify(args)})`),
+  ];
+  const asTab = (evaluate) => Object.fromEntries(methods.map(remote(evaluate)));
+  test(title, () => chromium.asNewPlayer((open) => steps((address) => open(address).then(asTab))));
+}
+
+// This goes by the note's name alone, and not by the page's table of frequencies.
+function centsAboveA4([letter, octave]) {
+  return 100 * (12 * (octave - 4) + "C D EF G A B".indexOf(letter) - 9);
+}
+
+const noteIn = (sentence) => sentence.match(/rings ([A-G]\d)/)[1];
+
+async function expectNote(tab, note, from, to) {
+  const peak = await tab.peak(from, to);
+  assert(peak > audiblePeak, `${note} can't be heard at ${from} s: its peak is ${peak}`);
+  const error = (await tab.pitch(from, to)) - centsAboveA4(note);
+  assert(Math.abs(error) < toleranceCents, `${note} is ${error.toFixed(0)} cents out at ${from} s`);
+}
+
+async function expectSilence(tab, from, to) {
+  const peak = await tab.peak(from, to);
+  assert(peak < silentPeak, `There's a peak of ${peak} between ${from} and ${to} s`);
+}
+
+listen("every shape of glass, at every level, plays the note that it names", async (open) => {
+  const tab = await open("/");
+  await tab.click("How to play");
+  const taps = [];
+  for (const label of await tab.labels(".scale button")) {
+    taps.push({ note: noteIn(label), at: await tab.click(label) });
+    await tab.wait(2.5);
+  }
+
+  await tab.stop();
+  assert.equal(taps.length, 15);
+  for (const { note, at } of taps) await expectNote(tab, note, at, at + 0.3);
+});
+
+listen("a tap in the tower plays the note that it names, before and after a spill", async (open) => {
+  const tab = await open("/");
+  const taps = [];
+  async function tapEachGlass() {
+    for (const label of await tab.labels(".glass")) {
+      const at = await tab.click(label);
+      await tab.wait(2.5);
+      taps.push({ note: noteIn(await tab.text(".surtitle")), at });
+    }
+  }
+
+  await tapEachGlass();
+  await tab.click("Sing F5");
+  await tab.wait(5);
+  await tapEachGlass();
+  await tab.stop();
+  assert.equal(taps.map(({ note }) => note).join(" "), "E5 F5 F5 F5 A5 C6 E5 G5 B5");
+  for (const { note, at } of taps) await expectNote(tab, note, at, at + 0.3);
+});
+
+listen("she sings each note of her range in tune, and stops at Start over", async (open) => {
+  const tab = await open("/");
+  const breaths = [];
+  for (const note of ["C5", "D5", "E5", "F5", "G5", "A5", "B5", "C6"]) {
+    breaths.push({ note, at: await tab.click(`Sing ${note}`) });
+    await tab.wait(0.4);
+    await tab.press("r");
+    await tab.wait(4);
+  }
+
+  await tab.stop();
+  for (const { note, at } of breaths) {
+    // She has scooped up to the note by then.
+    await expectNote(tab, note, at + 0.15, at + 0.4);
+    await expectSilence(tab, at + 3, at + 4);
+  }
+});
+
+listen("she stays on the note through a chain, nothing clips, and it all ends", async (open) => {
+  const tab = await open("/");
+  await tab.click("Sing E5");
+  await tab.wait(12);
+  await tab.stop();
+  for (const lull of [1.15, 2.2]) await expectNote(tab, "E5", lull, lull + 0.35);
+  assert((await tab.peak(4, 5)) > audiblePeak, "The applause can't be heard");
+  assert((await tab.peak(0, 12)) < 1, "It clips");
+  await expectSilence(tab, 9, 12);
+});
