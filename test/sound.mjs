@@ -44,6 +44,14 @@ async function expectSilence(tab, from, to) {
   assert(peak < silentPeak, `There's a peak of ${peak} between ${from} and ${to} s`);
 }
 
+// It may fade for a tenth of a second, so that it doesn't click.
+async function expectCutShort(tab, at) {
+  const end = await tab.wait(8);
+  await tab.stop();
+  assert((await tab.peak(at - 0.1, at)) > audiblePeak, "There was no sound to cut short");
+  await expectSilence(tab, at + 0.1, end);
+}
+
 listen("every shape of glass, at every level, plays the note that it names", async (open) => {
   const tab = await open("/");
   await tab.click("How to play");
@@ -105,4 +113,60 @@ listen("she stays on the note through a chain, nothing clips, and it all ends", 
   assert((await tab.peak(4, 5)) > audiblePeak, "The applause can't be heard");
   assert((await tab.peak(0, 12)) < 1, "It clips");
   await expectSilence(tab, 9, 12);
+});
+
+// A tap, a warm-up, a loss and a win.
+async function makeEverySound(tab) {
+  await tab.click("A goblet with 2 of 5 measures rings E5");
+  for (const [note, ending] of [["C5", /warm-up/], ["C6", /conductor’s/], ["E5", /cleared/]]) {
+    await tab.click(`Sing ${note}`);
+    await tab.wait(4);
+    assert.match(await tab.text(".surtitle"), ending);
+    await tab.press("r");
+  }
+}
+
+for (const isPlayedFirst of [false, true]) {
+  const when = isPlayedFirst ? "after a sound" : "before any sound";
+  listen(`turned off ${when}, it's silent until it's turned on`, async (open) => {
+    const tab = await open("/");
+    if (isPlayedFirst) await tab.click("Sing C5");
+    await tab.wait(5);
+    const off = await tab.click("Turn sound off");
+    await makeEverySound(tab);
+    await tab.click("Turn sound on");
+
+    // The applause would still be going on, if it had been started.
+    const later = await tab.wait(0.2);
+    await tab.click("A cocktail glass with 1 of 4 measures rings A5");
+    await tab.wait(1);
+    await tab.stop();
+    await expectSilence(tab, off, later - 0.01);
+    await expectNote(tab, "A5", later, later + 0.3);
+  });
+}
+
+for (const [sound, control, seconds] of [
+  ["a chime", "A goblet with 2 of 5 measures rings E5", 0.1],
+  ["her voice", "Sing E5", 0.3],
+  ["a crash", "Sing E5", 0.5],
+  ["the applause", "Sing E5", 3.6],
+  ["the groan", "Sing C6", 1.5],
+]) {
+  listen(`turning the sound off cuts ${sound} short, with its echo`, async (open) => {
+    const tab = await open("/");
+    await tab.click(control);
+    await tab.wait(seconds);
+    const off = await tab.click("Turn sound off");
+    await expectCutShort(tab, off);
+  });
+}
+
+listen("turning the sound off in another tab silences this one", async (open) => {
+  const [tab, other] = [await open("/"), await open("/")];
+  await tab.click("Sing E5");
+  await tab.wait(0.3);
+  await other.click("Turn sound off");
+  await tab.labels(`[aria-label="Turn sound on"]`);
+  await expectCutShort(tab, await tab.wait(0));
 });

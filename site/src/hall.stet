@@ -5,6 +5,7 @@ import browser
 pub type Hall {
   pub readonly context: AudioContext,
   pub readonly input: GainNode,
+  output: GainNode,
   hiss: AudioBuffer,
 }
 
@@ -13,9 +14,15 @@ pub fn Hall.new() -> Hall {
   input = GainNode(context, gain: 0.7)
   echo = ConvolverNode(context, buffer: noise(context, decay: 6.0))
   limiter = DynamicsCompressorNode(context)
-  input.connect(limiter).connect(context.destination)
+  output = GainNode(context)
+  input.connect(limiter).connect(output).connect(context.destination)
   input.connect(echo).connect(GainNode(context, gain: 0.4)).connect(limiter)
-  Hall { context, input, hiss: noise(context, decay: 0.0) }
+  Hall { context, input, output, hiss: noise(context, decay: 0.0) }
+}
+
+// This covers the sounds that have already begun, and their echo. The brief fade avoids a click.
+pub fn Hall.set_audible(self, is_audible: Bool) {
+  @output.gain.set_target_at_time(if is_audible { 1 } else { 0 }, @context.current_time, 0.008)
 }
 
 // Two seconds of stereo noise. When it dies away, it's a fair imitation of a hall's echo.

@@ -2,8 +2,8 @@
 import ./sketch { sketch }
 import ./tower { Tower }
 
-// `par` is the fewest breaths that clear the tower. Players' results are saved by `title`, so a scene
-// that's renamed has to go on finding them under the old one (career.tests).
+// `par` is the fewest breaths that clear the tower. Players' results are saved by `title`, so a
+// scene that's renamed has to go on finding them under the old one (career.tests).
 pub data Scene { title: Text, advice: Text, par: Int, tower: Tower }
 
 pub const scenes: List<Scene> = [

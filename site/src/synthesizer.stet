@@ -16,9 +16,14 @@ var voice: Voice? = none
 live sound_setting = storage.slot("sound", true)
 pub live is_on = @sound_setting.value
 
-pub fn toggle() {
-  @sound_setting.set(not @is_on)
-  release_voice()
+pub fn toggle() { @sound_setting.set(not @is_on) }
+
+// This is a task, and not part of `toggle`, because another tab can change the setting too.
+task follow_switch {
+  restart on @is_on
+
+  if not @is_on { release_voice() }
+  if @opened_hall is some(hall) { hall.set_audible(@is_on) }
 }
 
 pub data Synthesizer {}

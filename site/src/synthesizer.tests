@@ -1,4 +1,4 @@
-import test_tabs { open_tab }
+import test_tabs { open_blank_tab, open_tab }
 import ./helpers
 
 test "a real browser accepts every sound" with test_tabs {
@@ -17,4 +17,11 @@ test "the sound stays off until it's turned on again" with test_tabs {
   tab.reload()
   tab.click("Turn sound on")
   expect tab.is_visible("Turn sound off")
+}
+
+test "a player who turned the sound off on an earlier visit still has it off" with test_tabs {
+  tab = open_blank_tab()
+  tab.store(:local, "sound", "false")
+  tab.visit("/")
+  expect tab.is_visible("Turn sound on")
 }
