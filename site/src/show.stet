@@ -49,6 +49,20 @@ pub live preview: Wave? = match (@considered, @remark) {
   else => none
 }
 
+// Glasses break only at the note that's heard.
+tested claim @held_note is none or @sounding == @held_note
+
+// The surtitle never goes on naming a pitch that the glass no longer has.
+tested claim if @remark is some(:tapped(glass)) { @performance.tower.glasses.has(glass) }
+
+// A glass that's still in the puzzle is off the stage only if it's bursting at the held note.
+tested claim every glass in @performance.tower.glasses {
+  @standing.has(glass) or glass.pitch() == @held_note
+}
+
+// The drink that's accounted for is this scene's, through Undo and changes of scene too.
+tested claim @performance.served == @scene.tower.in_glasses()
+
 pub fn is_doomed(glass: Glass) -> Bool { @preview is some(wave) and wave.broken.has(glass) }
 
 pub fn consider(note: Note?) { @considered = note }

@@ -1,6 +1,8 @@
 import test_tabs { css, open_tab, wait }
 import ./helpers { Silence, sing, surtitle }
+import ./layout { move_to }
 import ./note { Note }
+import ./scenes { scenes }
 
 with test_tabs, Speakers = Silence {}
 
@@ -70,5 +72,57 @@ test "every glass in the help plays the note on its tag" {
     tab.press("enter")
     note = Note.from_name(tag.lower_ascii()) else panic("that isn't a note")
     expect heard().last() == Cue.chime(note.hertz)
+  }
+}
+
+table Key    | letter: Str {
+  e5         | "3"
+  f5         | "4"
+  g5         | "5"
+  a5         | "6"
+  undo       | "u"
+  start_over | "r"
+}
+
+type GlassIndex = Int where 0 <= it < 6
+
+// These pauses end before a burst, during its pour, and after it has landed.
+table Pause | time: Duration {
+  brief     | 100ms
+  middling  | 500ms
+  long      | 1100ms
+}
+
+type Turns = List<(Key?, Pause, GlassIndex)> where it.size <= 8
+
+test "however a player hurries, a tap plays the note on the tag and in the surtitle" (
+  turns: Turns,
+) {
+  set_time_limit(5m)
+  tab = open_tab("/")
+  for (key, pause, index) in turns {
+    if key is some(pressed) { tab.press(pressed.letter) }
+    wait(pause.time)
+    glass = ".glass[transform='{move_to(scenes[0].tower.glasses[index].place)}']"
+    if tab.count(css(glass)) == 0 { continue }
+    tab.press_in(css(glass), "enter")
+    tag = tab.texts(css("{glass} text")).join("")
+    note = Note.from_name(tag.lower_ascii()) else panic("that isn't a note")
+    expect heard().last() == Cue.chime(note.hertz) and surtitle(tab).ends_with("rings {tag}.")
+  }
+}
+
+test "each key, and each digit, sings the note that's written on it" {
+  tab = open_tab("/")
+  names = tab.texts(css(".key .name"))
+  expect names.join(" ") == "C5 D5 E5 F5 G5 A5 B5 C6"
+  for i, name in names {
+    note = Note.from_name(name.lower_ascii()) else panic("that isn't a note")
+    tab.click(css(".key:nth-child({i + 1})"))
+    expect heard().last() == Cue.voice(note.hertz)
+    tab.press("r")
+    tab.press("{i + 1}")
+    expect heard().last() == Cue.voice(note.hertz)
+    tab.press("r")
   }
 }
