@@ -7,10 +7,11 @@ bursts too. Clear the tower in as few breaths as you can, and spare the conducto
 There are eighteen scenes, and then encores that are made on the spot. Each has an address that can
 be shared. Every sound is synthesized by the page.
 
-    stet run --watch    # serves it at http://127.0.0.1:8080
-    stet prove          # proves the claims
-    stet test           # runs the tests, a few of which need Chromium
-    stet release        # writes the site to site/dist
+    stet run --watch      # serves it at http://127.0.0.1:8080
+    stet prove            # proves the claims
+    stet test             # runs the tests, a few of which need Chromium
+    stet test --scripts   # also records the page's sound, and measures it
+    stet release          # writes the site to site/dist
 
 It's written in Stet, whose pages are experimental. It has been tried only in Chromium.
 
@@ -31,36 +32,83 @@ and Hint (H) are free.
 - Par earns three roses, one breath more earns two, and any other win earns one. The browser keeps
   each scene's best result and the sound switch. It doesn't keep encores' results or a half-played tower.
 
+## What a change mustn't break
+
+Besides the rules in SPEC.md and above:
+
+- **With the sound off, the page is silent.** What's already playing fades within a tenth of a
+  second, in every tab.
+- **An encore's address always gives the same tower and par.** That depends on encore.stet, on the
+  rules, and on the five scenes of 9 to 14 glasses that encores start from. A new scene of that size
+  has to be kept out of `models`.
+- **Saved roses last.** A result is saved as a number of breaths under the scene's title. So a scene
+  that's renamed has to go on finding its old results, and a par can't be lowered.
+
 ## What's proved
 
-These hold for every tower and every note.
+These hold for every tower and every note. They're about calls that return, and it isn't proved that
+nothing panics.
 
 - **A glass breaks only when its pitch is the held note.** Each wave of a breath removes exactly the
   glasses at that note, and the rest stay where they stood. Nothing breaks while she's silent
   (`Tower.wave`, `Performance.sustain`).
 - **Every measure ends up in a glass or on the floor.** The two always add up to what was served, no
   glass that survives loses any, and none comes back from the floor (`Performance`, `Tower.wave`).
+- **Drink spills into the glasses beneath.** A burst glass spills all that it held, half to each side
+  and an odd measure straight down. Each stream stops in the first surviving glass beneath it, and
+  reaches the floor only if there's none. A glass keeps what lands in it up to its brim, and spills
+  the rest in the same way (`Tower.wave`, `Performance.sustain`).
+- Every tower that the page makes lists its glasses from the top shelf down and from left to right,
+  with no two in one place (`Tower`). A test that builds its own has to see to that itself.
 - Each measure lowers a glass by one step, and with the same drink a larger glass rings lower (glass.stet).
 - A breath starts only on a note in her range, keeps to that note, goes on just as long as some
-  glass rings at it, and comes to an end (performance.stet).
-- A tower counts as cleared only when the conductor's glass is standing, and no other is.
+  glass rings at it, comes to an end, and is counted once (performance.stet).
+- A tower is cleared just when the conductor's glass is standing, and no other is. An attempt is lost
+  just when his is gone, or another has sunk to B4. She can't start a breath after either.
+- Par earns three roses, one breath more earns two, and any other win earns one (`Scene.roses_for`).
+- Adding a result to a career keeps that scene's best, and leaves the results of the others as they
+  were (`Career.keep_best`).
+
+The compiler also checks that only `career.record` and the sound switch write to the browser's storage
+(app.stet), and that only the synthesizer and its hall use Web Audio (package.stet).
+
+The proofs stop at these functions. That the page gives them the right tower, note, title and count,
+and then shows, plays and saves their answers, is only tested.
 
 ## What's only tested
 
-- **A tap plays and names the pitch that the puzzle uses.** The puzzle, the tags and the sound all
-  call `Glass.pitch`. Page tests read the name and the frequency that's sent to the synthesizer, also
-  in the middle of a breath, and each frequency is compared with equal temperament.
-- Which glass the drink lands in. It's compared with examples, and with a slow model on generated towers.
+- **A tap plays and names the pitch that the puzzle uses.** Page tests compare the tag, the surtitle
+  and the cue, also in generated sessions that tap in the middle of a breath. test/sound.mjs then
+  records the built page in Chromium. Each shape at each level, and each note that she sings, has to
+  be audible and within a tenth of a semitone of its name.
+- **Silence.** The same script records every kind of sound with the switch off, and turns it off in
+  the middle of each. It also turns it off from another tab.
+- **Encores' addresses.** encore.tests pins encores 0 to 50, the highest one and the five towers that
+  they start from, and a page test reads `?encore=7`.
+- **Saved roses.** career.tests loads a save that's written out by hand, for each of the eighteen
+  scenes, and has two tabs win while both are singing. Browsers don't lock this storage, so of two
+  wins within a few milliseconds, one could be lost.
+- That the note being sung is the one that breaks glasses, that a named pitch never goes stale, that
+  only a bursting glass is missing from the stage, and that the tally is this scene's. These are the
+  tested claims in show.stet, which are checked after each event in the page tests.
+- The tables: each shape's capacity and empty pitch, and each note's name and frequency. Also that
+  each scene has just one conductor's glass.
 - That par is the fewest breaths, and that hints are right. The solver is compared with trying every
   aria on small towers, and a page test plays all eighteen scenes.
-- Everything that the page shows, and Undo, saving, addresses and encores.
+- Everything else that the page shows, and Undo and addresses.
 
-The tests check that Chromium accepts each sound, but not what comes out. The pitches of two taps and
-one sung note, and the silence when the sound is off, were measured once with a spectrum analyzer.
+The recordings are rendered offline, on a clock that the script controls. So nothing checks a real
+speaker, the timbre, or that sound comes back after a phone has suspended it.
+
+## What's checked as it runs
+
+An encore keeps a swapped glass only if the solver can still clear the tower in three to five breaths.
+A glass's level is kept between empty and full by a `where`, which is a guard wherever it isn't proved.
 
 ## The code
 
-It's all in site/src, where a view's styles are in the .css file of the same name.
+It's in site/src, where a view's styles are in the .css file of the same name. test/ has the script
+that listens to the page, which is JavaScript because a page test can't hear Web Audio.
 
 | Part | Files |
 |-|-|
