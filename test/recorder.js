@@ -29,9 +29,14 @@ window.recorder = (() => {
     return array;
   };
 
+  // How the phone answers `resume` while a call is going on.
+  let answerInCall;
+
   const contexts = [];
   window.AudioContext = class extends OfflineAudioContext {
+    // A suspension stops this context's clock, which moves its earlier sound later in the recording.
     openedMs = nowMs;
+    isSuspended = false;
     #rendering;
 
     constructor() {
@@ -40,7 +45,13 @@ window.recorder = (() => {
     }
 
     get state() {
-      return "running";
+      if (answerInCall) return "interrupted";
+      return this.isSuspended ? "suspended" : "running";
+    }
+
+    async resume() {
+      await answerInCall?.();
+      this.isSuspended = false;
     }
 
     #go() {
@@ -49,6 +60,7 @@ window.recorder = (() => {
     }
 
     async renderUntil(ms) {
+      if (this.isSuspended) this.openedMs += ms - nowMs;
       const blocks = Math.floor((((ms - this.openedMs) / 1000) * sampleRate) / framesPerBlock);
       const seconds = (blocks * framesPerBlock) / sampleRate;
       if (seconds <= this.currentTime) return;
@@ -123,6 +135,18 @@ window.recorder = (() => {
       }
       await advanceTo(endMs);
       return nowMs / 1000;
+    },
+
+    // A phone call suspends the sound. Until it's over, `resume` "fails" or "hangs", and after it
+    // the page has to ask again.
+    startCall(resume) {
+      const refusal = new DOMException("A call is going on", "InvalidStateError");
+      answerInCall = () => (resume === "fails" ? Promise.reject(refusal) : new Promise(() => {}));
+      for (const context of contexts) context.isSuspended = true;
+    },
+
+    endCall() {
+      answerInCall = undefined;
     },
 
     labels: async (selector) => (await find(selector)).map((element) => element.ariaLabel),

@@ -16,7 +16,7 @@ after(() => chromium.close());
 
 // A test that can open tabs, each of which has the recorder's methods.
 function listen(title, steps) {
-  const methods = ["click", "press", "wait", "labels", "text", "stop", "peak", "pitch"];
+  const methods = "click press wait startCall endCall labels text stop peak pitch".split(" ");
   const remote = (evaluate) => (name) => [
     name,
     (...args) => evaluate(`recorder.${name}(...${JSON.stringify(args)})`),
@@ -169,4 +169,18 @@ listen("turning the sound off in another tab silences this one", async (open) =>
   await other.click("Turn sound off");
   await tab.labels(`[aria-label="Turn sound on"]`);
   await expectCutShort(tab, await tab.wait(0));
+});
+
+listen("the first tap after a phone call plays its own note", async (open) => {
+  const tab = await open("/");
+  await tab.click("Sing C5");
+  await tab.wait(5);
+  await tab.startCall("fails");
+  for (let taps = 0; taps < 3; taps++) await tab.click("A goblet with 2 of 5 measures rings E5");
+  await tab.wait(5);
+  await tab.endCall();
+  const at = await tab.click("A cocktail glass with 1 of 4 measures rings A5");
+  await tab.wait(1);
+  await tab.stop();
+  await expectNote(tab, "A5", at, at + 0.3);
 });
