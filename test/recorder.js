@@ -7,6 +7,7 @@ window.recorder = (() => {
   const sampleRate = 32000;
   const framesPerBlock = 128;
   const longestSeconds = 60;
+  const frameAt = (seconds) => Math.round(seconds * sampleRate);
 
   const realTimeout = setTimeout.bind(window);
   const pause = (ms) => new Promise((resume) => realTimeout(resume, ms));
@@ -34,8 +35,9 @@ window.recorder = (() => {
 
   const contexts = [];
   window.AudioContext = class extends OfflineAudioContext {
-    // A suspension stops this context's clock, which moves its earlier sound later in the recording.
-    openedMs = nowMs;
+    // Where each stretch of running begins, on the page's clock and on this context's own, which
+    // stops while it's suspended.
+    runs = [{ startMs: nowMs, from: 0 }];
     isSuspended = false;
     #rendering;
 
@@ -51,6 +53,7 @@ window.recorder = (() => {
 
     async resume() {
       await answerInCall?.();
+      if (this.isSuspended) this.runs.push({ startMs: nowMs, from: this.currentTime });
       this.isSuspended = false;
     }
 
@@ -60,8 +63,9 @@ window.recorder = (() => {
     }
 
     async renderUntil(ms) {
-      if (this.isSuspended) this.openedMs += ms - nowMs;
-      const blocks = Math.floor((((ms - this.openedMs) / 1000) * sampleRate) / framesPerBlock);
+      if (this.isSuspended) return;
+      const { startMs, from } = this.runs.at(-1);
+      const blocks = Math.floor(((from + (ms - startMs) / 1000) * sampleRate) / framesPerBlock);
       const seconds = (blocks * framesPerBlock) / sampleRate;
       if (seconds <= this.currentTime) return;
       const reached = super.suspend(seconds);
@@ -156,10 +160,14 @@ window.recorder = (() => {
     async stop() {
       for (const context of contexts) {
         const buffer = await context.renderTheRest();
-        const start = Math.round((context.openedMs / 1000) * sampleRate);
-        channels.forEach((mix, side) => {
-          const samples = buffer.getChannelData(side);
-          for (let i = start; i < mix.length; i++) mix[i] += samples[i - start];
+        context.runs.forEach(({ startMs, from }, run) => {
+          const to = context.runs[run + 1]?.from ?? longestSeconds;
+          const start = frameAt(startMs / 1000);
+          channels.forEach((mix, side) => {
+            const samples = buffer.getChannelData(side).subarray(frameAt(from), frameAt(to));
+            const end = Math.min(mix.length, start + samples.length);
+            for (let i = start; i < end; i++) mix[i] += samples[i - start];
+          });
         });
       }
     },

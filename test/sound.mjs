@@ -184,3 +184,31 @@ listen("the first tap after a phone call plays its own note", async (open) => {
   await tab.stop();
   await expectNote(tab, "A5", at, at + 0.3);
 });
+
+for (const resume of ["fails", "hangs"]) {
+  for (const [sound, control, note] of [
+    ["a tap", "A cocktail glass with 1 of 4 measures rings A5", "A5"],
+    ["her voice", "Sing D5", "D5"],
+  ]) {
+    listen(`after a call in which waking ${resume}, ${sound} sounds as it did`, async (open) => {
+      const tab = await open("/");
+      // The very first sound is softer, while the limiter starts up, so it can't be the one to match.
+      await tab.click("Sing C5");
+      await tab.wait(5);
+      const before = await tab.click(control);
+      await tab.wait(5);
+      await tab.startCall(resume);
+      await makeEverySound(tab);
+      await tab.endCall();
+      const again = await tab.click(control);
+      await tab.wait(5);
+      await tab.stop();
+      await expectNote(tab, note, again + 0.15, again + 0.4);
+      for (let offset = 0; offset < 4; offset += 0.5) {
+        const peakAfter = (start) => tab.peak(start + offset, start + offset + 0.5);
+        const [was, is] = [await peakAfter(before), await peakAfter(again)];
+        assert(Math.abs(is - was) < 0.01, `The peak at ${offset} s was ${was}, and is ${is}`);
+      }
+    });
+  }
+}
