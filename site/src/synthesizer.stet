@@ -37,23 +37,26 @@ fn perform(cue: Cue) {
   if cue is :rest or not @is_on { return }
   if @opened_hall is none and window.supports("AudioContext") { @opened_hall = Hall() }
   hall = @opened_hall else return
-  if hall.context.state != :running { wake(hall.context) }
+  if cue is :voice(hertz) { @voice = sing(hall, hertz) }
+  wake_and_play(hall, cue)
+}
+
+// A phone suspends the page's sound during a call, and doesn't always bring it back. Sounds that
+// were started meanwhile would all play at once when it woke, so only the latest cue waits for it.
+action wake_and_play(hall: Hall, cue: Cue) {
+  restart if running
+
+  if hall.context.state != :running {
+    await hall.context.resume() catch _ { return }
+  }
 
   match cue {
-    :voice(hertz) => @voice = sing(hall, hertz)
-    :rest => {}
+    :voice(_) | :rest => {}  // Her voice can't pile up, since each note releases the last.
     :chime(hertz) => chime(hall, hertz)
     :crash(hertz, glasses) => crash(hall, hertz, glasses)
     :applause => applaud(hall)
     :groan => groan(hall)
   }
-}
-
-// A phone suspends the page's sound during a call, and doesn't always bring it back.
-action wake(context: AudioContext) {
-  restart if running
-
-  await context.resume() catch _ {}
 }
 
 // She scoops up to the note, and then lets the vibrato bloom.
