@@ -171,6 +171,17 @@ listen("turning the sound off in another tab silences this one", async (open) =>
   await expectCutShort(tab, await tab.wait(0));
 });
 
+listen("turned on in the middle of a breath, it plays the note that she's holding", async (open) => {
+  const tab = await open("/");
+  await tab.click("Turn sound off");
+  await tab.click("Sing E5");
+  await tab.wait(0.8);
+  await tab.click("Turn sound on");
+  await tab.wait(1);
+  await tab.stop();
+  await expectNote(tab, "E5", 1.15, 1.5);
+});
+
 listen("the first tap after a phone call plays its own note", async (open) => {
   const tab = await open("/");
   await tab.click("Sing C5");
