@@ -182,6 +182,41 @@ listen("turned on in the middle of a breath, it plays the note that she's holdin
   await expectNote(tab, "E5", 1.15, 1.5);
 });
 
+const subsetsOf = ([first, ...rest]) =>
+  first ? subsetsOf(rest).flatMap((subset) => [subset, [first, ...subset]]) : [[]];
+
+for (const presses of subsetsOf(["before", "early", "late", "after"])) {
+  listen(`she's heard just while she sings with the sound on, switched [${presses}]`, async (open) => {
+    const tab = await open("/");
+    let isOn = true;
+    async function reach(moment) {
+      if (!presses.includes(moment)) return;
+      isOn = !isOn;
+      await tab.click(isOn ? "Turn sound on" : "Turn sound off");
+    }
+
+    await reach("before");
+    await tab.click("Sing E5");
+    const lulls = [];
+    for (const moment of ["early", "late"]) {
+      await tab.wait(0.8);
+      await reach(moment);
+      lulls.push({ at: await tab.wait(0.25), isHeard: isOn });
+    }
+
+    await tab.wait(5);
+    await reach("after");
+    await tab.wait(5);
+    await tab.stop();
+    for (const { at, isHeard } of lulls) {
+      if (isHeard) await expectNote(tab, "E5", at + 0.1, at + 0.45);
+      else await expectSilence(tab, at + 0.1, at + 0.45);
+    }
+
+    await expectSilence(tab, 9, 12);
+  });
+}
+
 listen("the first tap after a phone call plays its own note", async (open) => {
   const tab = await open("/");
   await tab.click("Sing C5");
