@@ -13,6 +13,9 @@ type Voice { tone: OscillatorNode, vibrato: OscillatorNode, fader: GainNode }
 var opened_hall: Hall? = none
 var voice: Voice? = none
 
+// What she's singing, even while the sound is off.
+var sung_hertz: F64? = none
+
 live sound_setting = storage.slot("sound", true)
 pub live is_on = @sound_setting.value
 
@@ -22,7 +25,8 @@ pub fn toggle() { @sound_setting.set(not @is_on) }
 task follow_switch {
   restart on @is_on
 
-  if not @is_on { release_voice() }
+  // Cuing her note again stops it or starts it, whichever the switch now asks for.
+  if @sung_hertz is some(hertz) { perform(:voice(hertz)) }
   if @opened_hall is some(hall) { hall.set_audible(@is_on) }
 }
 
@@ -33,7 +37,11 @@ pub Synthesizer is Speakers {
 }
 
 fn perform(cue: Cue) {
-  if cue is :voice(_) | :rest { release_voice() }
+  if cue is :voice(_) | :rest {
+    release_voice()
+    @sung_hertz = if cue is :voice(hertz) { hertz } else { none }
+  }
+
   if cue is :rest or not @is_on { return }
   if @opened_hall is none and window.supports("AudioContext") { @opened_hall = Hall() }
   hall = @opened_hall else return
