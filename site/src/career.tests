@@ -1,5 +1,5 @@
-import test_tabs { BrowserTab, css, open_blank_tab, open_tab }
-import ./helpers { Silence, sing }
+import test_tabs { BrowserTab, css, open_blank_tab, open_tab, wait }
+import ./helpers { Silence, sing, tags }
 import ./speakers { Speakers }
 
 with Speakers = Silence {}
@@ -88,4 +88,13 @@ test "two tabs that are singing at once both keep their roses" with test_tabs {
     tab.click("Program")
     expect tab.is_visible("You have 6 of 54 roses.")
   }
+}
+
+test "a player who leaves as the last glass bursts keeps the roses" with test_tabs {
+  tab = open_tab("/")
+  tab.click("Sing E5")
+  wait(2800ms)
+  expect tags(tab) == "A5"
+  tab.reload()
+  expect tab.stored(:local, "career") == save_of([("Warming Up", 1)])
 }
