@@ -98,3 +98,21 @@ test "a player who leaves as the last glass bursts keeps the roses" with test_ta
   tab.reload()
   expect tab.stored(:local, "career") == save_of([("Warming Up", 1)])
 }
+
+// In The Chandelier, these notes leave his glass standing alone for a moment, and then break it.
+test "roses are saved just when the stage shows a tower that stays cleared" with test_tabs {
+  (number, earlier, last, is_win) =
+    each((1, "", "E5", true), (2, "B5", "D5", true), (15, "B5 C5 E5 B5", "D5", false))
+  tab = open_tab("/?scene={number}")
+  sing(tab, earlier)
+  tab.click("Sing {last}")
+  var was_ever_alone = false
+  for _ in 0..60 {
+    is_alone = tab.count(css(".glass")) == 1 and tab.count(css(".glass .conductors")) == 1
+    expect (tab.stored(:local, "career") is not none) == (is_alone and is_win)
+    was_ever_alone = was_ever_alone or is_alone
+    wait(100ms)
+  }
+
+  expect was_ever_alone
+}
