@@ -1,6 +1,7 @@
 // The player's best results, which are kept in the browser.
 import json { Json }
 import storage
+import ./performance { Performance }
 import ./scenes { Scene, scenes }
 
 // The keys are the scenes' titles.
@@ -32,8 +33,9 @@ pub fn roses(scene: Scene) -> Int {
   scene.roses_for(breaths)
 }
 
-// Encores aren't kept, since there's no end to them.
-pub fn record(title: Text, breaths: u16) {
-  if not scenes.any(scene => scene.title == title) { return }
+// Saves the result if it's a win. Encores aren't kept, since there's no end to them.
+pub fn record(title: Text, performance: Performance) {
+  if not performance.is_won() or not scenes.any(scene => scene.title == title) { return }
+  breaths = u16(performance.aria.size)
   @saved.change(it => it.keep_best(title, breaths))
 }

@@ -51,6 +51,16 @@ pub fn Performance.outcome(self) -> Outcome {
   :unfinished
 }
 
+// A cleared tower isn't won until the breath ends, since the last spill can still break his glass.
+pub fn Performance.is_won(self) -> Bool {
+  claim result
+    == (@held is none
+      and @tower.glasses.size > 0
+      and every glass in @tower.glasses { glass.is_conductors })
+
+  @held is none and @outcome() == :cleared
+}
+
 // Every note that has cost a breath, including the one that she's holding.
 pub fn Performance.notes(self) -> List<Note> {
   var notes = @aria.map(breath => breath.note)

@@ -31,7 +31,7 @@ pub var remark: Remark? = none
 var considered: Note? = none
 
 pub live held_note = @performance.held?.note
-pub live is_won = @held_note is none and @performance.outcome() == :cleared
+pub live is_won = @performance.is_won()
 pub live hinted_note: Note? = if @remark is some(:hint(some(aria))) { aria.first() } else { none }
 pub live can_undo = @history.can_undo()
 
@@ -103,18 +103,21 @@ action hold(note: Note) {
     burst = @performance.tower.wave(note)
     Speakers.play(:crash(note.hertz, burst.broken.size))
     @wave = burst
+
+    // A win is saved as its last glass bursts, since the player may leave before the drink lands.
+    var landed = @performance
+    landed.sustain()
+    career.record(@scene.title, landed)
+
     await sleep(pour_time)
-    @performance.sustain()
+    @performance = landed
     @remark = none
   }
 
   rest()
   match @performance.outcome() {
     :unfinished => {}
-    :cleared => {
-      career.record(@scene.title, u16(@performance.aria.size))
-      Speakers.play(:applause)
-    }
+    :cleared => Speakers.play(:applause)
     :disgraced | :drowned => Speakers.play(:groan)
   }
 }
