@@ -116,3 +116,10 @@ test "roses are saved just when the stage shows a tower that stays cleared" with
 
   expect was_ever_alone
 }
+
+test "a win survives another tab's saving over it at the same moment" with test_tabs {
+  tab = open_tab("/")
+  sing(tab, "E5")
+  tab.store(:local, "career", save_of([("Duet", 4)]))
+  expect tab.stored(:local, "career") == save_of([("Duet", 4), ("Warming Up", 1)])
+}
