@@ -123,3 +123,33 @@ test "a win survives another tab's saving over it at the same moment" with test_
   tab.store(:local, "career", save_of([("Duet", 4)]))
   expect tab.stored(:local, "career") == save_of([("Duet", 4), ("Warming Up", 1)])
 }
+
+// What another tab saves for each of the first three scenes, knowing nothing of this tab's wins.
+type Breaths = Int where 1 <= it <= 4
+type Overwrites = List<[Breaths?; 3]> where it.size <= 3
+
+test "whatever another tab saves, each scene keeps the better of the two results" (
+  overwrites: Overwrites,
+) with test_tabs {
+  set_time_limit(120s)
+  tab = open_tab("/")
+  sing(tab, "A5 E5")
+  tab.click("Sing it again")
+  sing(tab, "F5 G5 E5")
+  tab.click("Next scene")
+  sing(tab, "B5 D5")
+  ours: List<Int?> = [2, 2, none]
+  for theirs in overwrites {
+    var written = List<(Text, Int)>(), best = Map<Text, u16>()
+    for i, (title, _) in saved_at_par[..3] {
+      if ours[i] is some(breaths) { best[title] = u16(breaths) }
+      if theirs[i] is some(breaths) {
+        written.push((title, breaths))
+        best[title] = u16(min(breaths, ours[i] else breaths))
+      }
+    }
+
+    tab.store(:local, "career", save_of(written))
+    expect json.decode<Career>(tab.stored(:local, "career") else "").fewest_breaths == best
+  }
+}
