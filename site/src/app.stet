@@ -16,7 +16,7 @@ import ./synthesizer { Synthesizer }
 with Speakers = Synthesizer {}
 
 // Nothing but a win and the sound switch can change what's saved.
-claim never uses Storage.set except [career.record, synthesizer.toggle]
+claim never uses Storage.set except [career.record, career.restore_wins, synthesizer.toggle]
 
 type Booklet = program | help
 

@@ -23,7 +23,10 @@ fn Career.keep_best(edit self, title: Str, breaths: u16) {
   @fewest_breaths[title] = min(breaths, @fewest_breaths.get(title) else breaths)
 }
 
-live saved = storage.slot("career", Career {})
+live saved = storage.slot("career", Career {}, on.outside_change: restore_wins())
+
+// This tab's own results, since it was loaded.
+var wins = Career {}
 
 pub live total_roses = scenes.sum(scene => roses(scene))
 
@@ -37,5 +40,16 @@ pub fn roses(scene: Scene) -> Int {
 pub fn record(title: Text, performance: Performance) {
   if not performance.is_won() or not scenes.any(scene => scene.title == title) { return }
   breaths = u16(performance.aria.size)
+  @wins.keep_best(title, breaths)
   @saved.change(it => it.keep_best(title, breaths))
+}
+
+// Browsers don't lock this storage, so a tab that saves at the same moment can erase a win from
+// here. A save that's been deleted, or that can't be read, is left as it is.
+pub fn restore_wins() {
+  theirs = @saved.found else return
+  for title, breaths in @wins.fewest_breaths {
+    if theirs.fewest_breaths.get(title) is some(best) and best <= breaths { continue }
+    @saved.change(it => it.keep_best(title, breaths))
+  }
 }

@@ -124,14 +124,7 @@ test "a win survives another tab's saving over it at the same moment" with test_
   expect tab.stored(:local, "career") == save_of([("Duet", 4), ("Warming Up", 1)])
 }
 
-// What another tab saves for each of the first three scenes, knowing nothing of this tab's wins.
-type Breaths = Int where 1 <= it <= 4
-type Overwrites = List<[Breaths?; 3]> where it.size <= 3
-
-test "whatever another tab saves, each scene keeps the better of the two results" (
-  overwrites: Overwrites,
-) with test_tabs {
-  set_time_limit(120s)
+test "whatever another tab saves, each scene keeps the better of the two results" with test_tabs {
   tab = open_tab("/")
   sing(tab, "A5 E5")
   tab.click("Sing it again")
@@ -139,17 +132,29 @@ test "whatever another tab saves, each scene keeps the better of the two results
   tab.click("Next scene")
   sing(tab, "B5 D5")
   ours: List<Int?> = [2, 2, none]
-  for theirs in overwrites {
+
+  // Each digit in base 5 is their result for one of three scenes, or 0 if they have none.
+  for digits in 0..125 {
     var written = List<(Text, Int)>(), best = Map<Text, u16>()
     for i, (title, _) in saved_at_par[..3] {
       if ours[i] is some(breaths) { best[title] = u16(breaths) }
-      if theirs[i] is some(breaths) {
-        written.push((title, breaths))
-        best[title] = u16(min(breaths, ours[i] else breaths))
+      theirs = digits / (5).pow(i) % 5
+      if theirs > 0 {
+        written.push((title, theirs))
+        best[title] = u16(min(theirs, ours[i] else theirs))
       }
     }
 
     tab.store(:local, "career", save_of(written))
     expect json.decode<Career>(tab.stored(:local, "career") else "").fewest_breaths == best
   }
+}
+
+test "an open tab doesn't bring back a deleted save, or replace one that it can't read"
+    with test_tabs {
+  tab = open_tab("/")
+  sing(tab, "E5")
+  replacement: Text? = if each(true, false) { "a later format" } else { none }
+  tab.store(:local, "career", replacement)
+  expect tab.stored(:local, "career") == replacement
 }
