@@ -165,6 +165,24 @@ test "the tallest tower fits a phone, between the surtitle and the keys" {
   }
 }
 
+test "on a sideways phone, the advice doesn't cover the top glass" {
+  set_time_limit(120s)
+  tab = open_tab("/")
+  tab.resize(667, 300)
+  top = tab.bounding_boxes(css(".glass .bowl"))[0]
+  expect not tab.bounding_box(css(".surtitle")).overlaps(top)
+}
+
+test "on a sideways phone, the tally doesn't take a press that's meant for Next scene" {
+  set_time_limit(120s)
+  tab = open_tab("/")
+  tab.resize(667, 300)
+  sing(tab, "E5")
+  tab.point_at("Next scene", 30.0, 26.0)
+  tab.click("Next scene")
+  expect tab.address() == "/?scene=2"
+}
+
 test "the page survives a player who presses anything" {
   set_time_limit(120s)
   open_tab("/?scene=6").run_random_steps(60)
