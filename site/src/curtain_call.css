@@ -1,6 +1,7 @@
 .curtain-call { position: absolute; inset: 0; display: grid; place-items: start center; padding-top: 5rem; pointer-events: none; }
 
 .review {
+  z-index: 2;
   display: grid;
   justify-items: center;
   gap: 0.4rem;
@@ -21,6 +22,13 @@ p { margin: 0 0 0.5rem; }
 
 @keyframes appear { from { opacity: 0; } }
 @keyframes fall { from { translate: 6rem -100vh; rotate: -300deg; } }
+
+@media (max-height: 520px) {
+  .curtain-call { padding-top: 4rem; }
+  .review { padding: 0.5rem 0.5rem 0.7rem; font-size: 0.9rem; text-align: center; }
+  .review :global(.roses) { font-size: 1.4rem; }
+  h2 { font-size: 1.6rem; }
+}
 
 @media (prefers-reduced-motion: reduce) {
   .thrown { animation: none; }

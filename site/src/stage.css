@@ -70,6 +70,7 @@
       / 4.5rem 1fr 4.5rem;
   }
 
+  .above { padding: 0.4rem 0.25rem 0; }
   .boards { height: 5.25rem; }
   .curtain, .curtain.right { bottom: 4.5rem; width: 9%; }
   .wing :global(svg) { bottom: 0.3rem; max-height: 120%; }

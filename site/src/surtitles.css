@@ -12,6 +12,7 @@
   text-wrap: balance;
 }
 
+/* Three lines have to fit in the row that stage.css keeps above the tower. */
 @media (max-width: 700px), (max-height: 520px) {
-  .surtitle { padding: 0.4rem 0.6rem; font-size: 0.98rem; }
+  .surtitle { padding: 0.35rem 0.5rem; font-size: 0.98rem; line-height: 1.15; }
 }
