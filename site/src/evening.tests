@@ -108,3 +108,13 @@ test "an encore's address that was shared long ago still opens the same tower" {
   expect tab.is_visible("No. 7") and tab.is_visible("0 breaths · par 5")
   expect tags(tab) == "E5 C6 F5 E5 F5 F5 F5 A5 C6 C5 G5 B5"
 }
+
+test "a new encore is the one that's drawn, unless that one is already on" {
+  // A page test's random numbers are the same on every run.
+  drawn = "/?encore=2870"
+  is_already_on = each(false, true)
+  tab = open_tab(if is_already_on { drawn } else { "/?encore=3" })
+  tab.click("Program")
+  tab.click("Encore: a new tower every time")
+  expect tab.is_visible("Encore") and (tab.address() != drawn) == is_already_on
+}
