@@ -35,3 +35,14 @@ pub fn Billing.staged(self) -> Scene {
 pub fn Billing.next(self) -> Billing? {
   if self is :scene(index) and index + 1 < scenes.size { :scene(index + 1) } else { none }
 }
+
+// The page picks from the first encores, whose numbers are short enough to tell a friend.
+pub const encore_draws = 9999
+
+// The encore to play next, given a random number below `encore_draws`.
+pub fn Billing.drawn_encore(self, draw: Int) -> Billing {
+  require 0 <= draw < encore_draws
+  claim result is :encore(_) and result != self
+
+  :encore(u32(draw + 1))
+}

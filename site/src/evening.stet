@@ -1,6 +1,6 @@
 // Moves from one tower to another. The address says which is on, so Back and links both work.
 import router
-import ./billing { Billing }
+import ./billing { Billing, encore_draws }
 import ./career
 import ./scenes { scenes }
 import ./show
@@ -39,4 +39,4 @@ pub fn go_to(billing: Billing) {
   if billing != @now_playing { router.push(address(billing)) }
 }
 
-pub fn any_encore() -> Billing { :encore(u32(1 + Random.below(9999))) }
+pub fn any_encore() -> Billing { @now_playing.drawn_encore(Random.below(encore_draws)) }
