@@ -44,5 +44,6 @@ pub fn Billing.drawn_encore(self, draw: Int) -> Billing {
   require 0 <= draw < encore_draws
   claim result is :encore(_) and result != self
 
-  :encore(u32(draw + 1))
+  number = u32(draw + 1)
+  :encore(if self == :encore(number) { number % encore_draws + 1 } else { number })
 }
