@@ -20,6 +20,9 @@ fn Career.keep_best(edit self, title: Str, breaths: u16) {
     @fewest_breaths.get(other) is some(now) and now <= best and (other == title or now == best)
   }
 
+  // No other scene gains roses that weren't earned.
+  claim every other, _ in @fewest_breaths { other == title or (old @fewest_breaths).has(other) }
+
   @fewest_breaths[title] = min(breaths, @fewest_breaths.get(title) else breaths)
 }
 

@@ -26,7 +26,12 @@ pub fn Glass.pitch(self) -> Note {
 }
 
 // A glass apart from what's in it.
-pub fn Glass.emptied(self) -> Glass { Glass { ..self, measures: 0 } }
+pub fn Glass.emptied(self) -> Glass {
+  // The claims about a wave's survivors compare them by this, so it mustn't hide anything else.
+  claim result.place == @place and result.shape == @shape and result.is_conductors == @is_conductors
+
+  Glass { ..self, measures: 0 }
+}
 
 pub proof fn fuller_or_larger_rings_lower(a: Glass, b: Glass) {
   claim if a.shape == b.shape and a.measures > b.measures { Int(a.pitch()) < Int(b.pitch()) }

@@ -63,6 +63,10 @@ pub fn Performance.is_won(self) -> Bool {
 
 // Every note that has cost a breath, including the one that she's holding.
 pub fn Performance.notes(self) -> List<Note> {
+  claim result.size == @aria.size + if @held is none { 0 } else { 1 }
+  claim every i, breath in @aria { result[i] == breath.note }
+  claim if @held is some(breath) { result.last() == breath.note }
+
   var notes = @aria.map(breath => breath.note)
   if @held is some(breath) { notes.push(breath.note) }
   notes
@@ -72,8 +76,8 @@ pub fn Performance.can_sing(self) -> Bool { @held is none and @outcome() == :unf
 
 // Starts a breath, or returns false. A note that would break nothing doesn't cost one.
 pub fn Performance.begin(edit self, note: Note) -> Bool {
-  claim result == old (@can_sing() and vocal_range.has(note) and @tower.rings_at(note))
-  claim if result { old @held is none and old @outcome() == :unfinished }
+  spec was_ready = old (@held is none and @outcome() == :unfinished)
+  claim result == (was_ready and vocal_range.has(note) and old @tower.rings_at(note))
   claim if result { @held == Breath { note } } else { @held == old @held }
   claim identical(@tower, old @tower) and @aria == old @aria
 
@@ -119,6 +123,8 @@ pub fn Performance.sustain(edit self) {
 // Sings a whole breath at once.
 pub fn Performance.sing(edit self, note: Note) -> Bool {
   claim terminates
+  spec was_ready = old (@held is none and @outcome() == :unfinished)
+  claim result == (was_ready and vocal_range.has(note) and old @tower.rings_at(note))
   claim if result {
     @held is none and not @tower.rings_at(note) and @aria.size == old @aria.size + 1
   } else {

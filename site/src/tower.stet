@@ -33,7 +33,12 @@ pub fn Tower.in_glasses(self) -> Int { @glasses.sum(glass => glass.measures) }
 
 pub spec fn Tower.all_drink(self) -> Int { contents(@glasses) + @floor }
 
-pub fn Tower.rings_at(self, note: Note) -> Bool { @glasses.any(glass => glass.pitch() == note) }
+pub fn Tower.rings_at(self, note: Note) -> Bool {
+  // Any glass keeps a breath going, even the conductor's.
+  claim result == any glass in @glasses { glass.pitch() == note }
+
+  @glasses.any(glass => glass.pitch() == note)
+}
 
 spec fn contents(glasses: [Glass]) -> Int { glasses.sum(glass => glass.measures) }
 
