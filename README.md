@@ -15,6 +15,19 @@ be shared. Every sound is synthesized by the page.
 
 It's written in Stet, whose pages are experimental. It has been tried only in Chromium.
 
+## Open questions for the owner
+
+SPEC.md doesn't settle these.
+
+- **Should a half-played tower be kept?** A reload, Back or any other change of address starts it
+  over. So does R, which is next to the 4 and 5 keys and can't be undone. The page could save the
+  notes that were sung, and make Start over a step that Undo takes back.
+- **Should encores' roses be kept?** They're shown, and then forgotten.
+- **Should a glass that's filled past the held note burst on its way down?** It survives. Changing
+  that means checking every par again, and would change the towers at encores' addresses.
+- **Should a tap have a line of its own?** It shares the surtitle. So in a breath, the next spill can
+  replace its sentence at once, leaving only the tag, and after a loss it replaces the reason.
+
 ## How to play
 
 Press a key on the screen, or 1 to 8, to sing. Tap a glass to hear and read its pitch. Tapping a
@@ -30,19 +43,21 @@ and Hint (H) are free.
 - Pitches are compared once a spill has settled, so a glass that's filled past the note survives.
 - Breaking the conductor's glass ends the attempt. So does filling another goblet to B4, below her range.
 - Par earns three roses, one breath more earns two, and any other win earns one. The browser keeps
-  each scene's best result and the sound switch. It doesn't keep encores' results or a half-played tower.
+  each scene's best result and the sound switch. A win is saved as its last glass bursts.
 
 ## What a change mustn't break
 
 Besides the rules in SPEC.md and above:
 
 - **With the sound off, the page is silent.** What's already playing fades within a tenth of a
-  second, in every tab.
+  second, in every tab. Turning it on brings back a note that she's holding.
+- **Sounds don't pile up while a phone has them suspended.** At most the latest one waits.
 - **An encore's address always gives the same tower and par.** That depends on encore.stet, on the
   rules, and on the five scenes of 9 to 14 glasses that encores start from. A new scene of that size
   has to be kept out of `models`.
 - **Saved roses last.** A result is saved as a number of breaths under the scene's title. So a scene
-  that's renamed has to go on finding its old results, and a par can't be lowered.
+  that's renamed has to go on finding its old results, and a par can't be lowered. If another
+  tab saves over a win, the tab that won it saves it again.
 
 ## What's proved
 
@@ -61,16 +76,19 @@ nothing panics.
 - Every tower that the page makes lists its glasses from the top shelf down and from left to right,
   with no two in one place (`Tower`). A test that builds its own has to see to that itself.
 - Each measure lowers a glass by one step, and with the same drink a larger glass rings lower (glass.stet).
-- A breath starts only on a note in her range, keeps to that note, goes on just as long as some
-  glass rings at it, comes to an end, and is counted once (performance.stet).
+- Between breaths, she can start one on just those notes of her range that some glass rings at. It
+  keeps to that note, goes on just as long as any glass rings at it, even the conductor's, comes to
+  an end, and is counted once (performance.stet).
 - A tower is cleared just when the conductor's glass is standing, and no other is. An attempt is lost
   just when his is gone, or another has sunk to B4. She can't start a breath after either.
+  A cleared tower is a win only once the breath has ended (`Performance.is_won`).
 - Par earns three roses, one breath more earns two, and any other win earns one (`Scene.roses_for`).
 - Adding a result to a career keeps that scene's best, and leaves the results of the others as they
   were (`Career.keep_best`).
+- A new encore never has the number of the one that's on (`Billing.drawn_encore`).
 
-The compiler also checks that only `career.record` and the sound switch write to the browser's storage
-(app.stet), and that only the synthesizer and its hall use Web Audio (package.stet).
+The compiler also checks that only `career.record`, `career.restore_wins` and the sound switch write to
+the browser's storage (app.stet), and that only the synthesizer and its hall use Web Audio (package.stet).
 
 The proofs stop at these functions. That the page gives them the right tower, note, title and count,
 and then shows, plays and saves their answers, is only tested.
@@ -82,12 +100,16 @@ and then shows, plays and saves their answers, is only tested.
   records the built page in Chromium. Each shape at each level, and each note that she sings, has to
   be audible and within a tenth of a semitone of its name.
 - **Silence.** The same script records every kind of sound with the switch off, and turns it off in
-  the middle of each. It also turns it off from another tab.
+  the middle of each. It also turns it off from another tab, and on again during a breath.
+- **Sound after a phone call.** The script suspends the sound and goes on playing. Afterward, a tap
+  and a sung note each have to sound as they did before.
 - **Encores' addresses.** encore.tests pins encores 0 to 50, the highest one and the five towers that
   they start from, and a page test reads `?encore=7`.
 - **Saved roses.** career.tests loads a save that's written out by hand, for each of the eighteen
-  scenes, and has two tabs win while both are singing. Browsers don't lock this storage, so of two
-  wins within a few milliseconds, one could be lost.
+  scenes, checks when a win is saved, and has other tabs save over it. Browsers don't lock this
+  storage, so of two wins within a few milliseconds, one is still lost if its tab closes just then.
+- That nothing covers a glass as a scene opens, or the curtain call's buttons, on five sizes of
+  screen (stage.tests). Another device's fonts may wrap differently.
 - That the note being sung is the one that breaks glasses, that a named pitch never goes stale, that
   only a bursting glass is missing from the stage, and that the tally is this scene's. These are the
   tested claims in show.stet, which are checked after each event in the page tests.
@@ -98,7 +120,7 @@ and then shows, plays and saves their answers, is only tested.
 - Everything else that the page shows, and Undo and addresses.
 
 The recordings are rendered offline, on a clock that the script controls. So nothing checks a real
-speaker, the timbre, or that sound comes back after a phone has suspended it.
+speaker or the timbre, and the phone call is only an imitation of one.
 
 ## What's checked as it runs
 

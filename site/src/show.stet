@@ -49,7 +49,7 @@ pub live preview: Wave? = match (@considered, @remark) {
   else => none
 }
 
-// Glasses break only at the note that's heard.
+// Glasses break only at the note that she's singing.
 tested claim @held_note is none or @sounding == @held_note
 
 // The surtitle never goes on naming a pitch that the glass no longer has.
