@@ -15,19 +15,6 @@ be shared. Every sound is synthesized by the page.
 
 It's written in Stet, whose pages are experimental. It has been tried only in Chromium.
 
-## Open questions for the owner
-
-SPEC.md doesn't settle these.
-
-- **Should a half-played tower be kept?** A reload, Back or any other change of address starts it
-  over. So does R, which is next to the 4 and 5 keys and can't be undone. The page could save the
-  notes that were sung, and make Start over a step that Undo takes back.
-- **Should encores' roses be kept?** They're shown, and then forgotten.
-- **Should a glass that's filled past the held note burst on its way down?** It survives. Changing
-  that means checking every par again, and would change the towers at encores' addresses.
-- **Should a tap have a line of its own?** It shares the surtitle. So in a breath, the next spill can
-  replace its sentence at once, leaving only the tag, and after a loss it replaces the reason.
-
 ## How to play
 
 Press a key on the screen, or 1 to 8, to sing. Tap a glass to hear and read its pitch. Tapping a
@@ -44,11 +31,28 @@ and Hint (H) are free.
 - Breaking the conductor's glass ends the attempt. So does filling another goblet to B4, below her range.
 - Par earns three roses, one breath more earns two, and any other win earns one. The browser keeps
   each scene's best result and the sound switch. A win is saved as its last glass bursts.
+- Encores' roses are shown, but aren't kept.
+- A reload or a change of address starts the tower afresh, with nothing to undo.
+
+A tap's sentence is shown together with the news of the breath: what she's holding, what it shattered,
+the win, or the reason for the loss. It replaces only a scene's opening advice, a hint or a warm-up
+remark. It stays until that glass bursts or its pitch changes, or until you tap another, sing, ask for
+a hint, undo, start over or change tower.
+
+Start over, R and "Sing it again" are one step that Undo takes back, even after a win or a loss, and
+further Undos go on back through that attempt. A breath that she's in the middle of is dropped, so Undo
+returns to just before it. If it was her first, it's only dropped. With nothing sung, Start over is
+disabled, and R adds no step.
 
 ## What a change mustn't break
 
 Besides the rules in SPEC.md and above:
 
+- **The page never names a pitch for a glass that no longer rings at it.**
+- **While an attempt is lost, the page says why.**
+- **Undo returns exactly to a position that the player was in on this tower,** with every measure
+  where it was, and takes away no saved roses.
+- **A tap's sentence and the news cover no glass or button,** and the tower doesn't move for them.
 - **With the sound off, the page is silent.** What's already playing fades within a tenth of a
   second, in every tab. Turning it on brings back a note that she's holding.
 - **Sounds don't pile up while a phone has them suspended.** At most the latest one waits.
