@@ -1,5 +1,7 @@
 // Ways for the page tests to play the game and read the page.
 import test_tabs { BrowserTab, css, wait }
+import ./glass { Place }
+import ./layout { move_to }
 import ./speakers { Cue, Speakers }
 
 // The real synthesizer needs Chromium, so most tests use this in its place.
@@ -8,6 +10,9 @@ pub data Silence {}
 pub Silence is Speakers {
   fn play(self, _cue: Cue) {}
 }
+
+// A selector for the glass in this place, if it's standing.
+pub fn glass_at(place: Place) -> Text { ".glass[transform='{move_to(place)}']" }
 
 // The notes on the glasses' tags, from the top shelf down.
 pub fn tags(tab: BrowserTab) -> Text { tab.texts(css(".glass text")).join(" ") }

@@ -1,6 +1,5 @@
 import test_tabs { css, open_tab, wait }
-import ./helpers { Silence, sing, surtitle }
-import ./layout { move_to }
+import ./helpers { Silence, glass_at, sing, surtitle }
 import ./note { Note }
 import ./scenes { scenes }
 
@@ -103,7 +102,7 @@ test "however a player hurries, a tap plays the note on the tag and in the surti
   for (key, pause, index) in turns {
     if key is some(pressed) { tab.press(pressed.letter) }
     wait(pause.time)
-    glass = ".glass[transform='{move_to(scenes[0].tower.glasses[index].place)}']"
+    glass = glass_at(scenes[0].tower.glasses[index].place)
     if tab.count(css(glass)) == 0 { continue }
     tab.press_in(css(glass), "enter")
     tag = tab.texts(css("{glass} text")).join("")

@@ -16,6 +16,13 @@ live line = match show.remark {
   none => story(show.performance) else show.scene.advice
 }
 
+// While an attempt is lost, the page says why.
+tested claim match show.performance.outcome() {
+  :disgraced => @line.contains("That was the conductor’s glass!")
+  :drowned => @line.contains("A goblet has filled to B4")
+  :unfinished | :cleared => true
+}
+
 fn whisper(aria: List<Note>?) -> Text {
   notes = aria else return "There’s no way from here. Undo a breath."
   next = notes.first() else return "Take a bow."

@@ -1,5 +1,6 @@
-import test_tabs { open_tab }
-import ./helpers { Silence, sing, surtitle }
+import test_tabs { css, open_tab, wait }
+import ./helpers { Silence, glass_at, sing, surtitle }
+import ./scenes { scenes }
 import ./speakers { Speakers }
 
 with test_tabs, Speakers = Silence {}
@@ -22,4 +23,22 @@ test "a tap is shown with the reason for a disgrace" {
   tab.click("A goblet with 3 of 5 measures rings D5")
   expect tab.is_visible("A goblet with 3 of 5 measures rings D5.")
   expect tab.is_visible("That was the conductor’s glass! Undo the breath, or start over.")
+}
+
+// These breaths go on, win, break his glass and drown a goblet.
+test "whatever the news of a breath is, a tap on any glass leaves it showing" {
+  (number, note) = each((1, "F5"), (1, "E5"), (9, "G5"), (6, "D5"))
+  tab = open_tab("/?scene={number}")
+  untouched = open_tab("/?scene={number}", browser: "another")
+  for player in [tab, untouched] { player.click("Sing {note}") }
+  for _ in 0..10 {
+    wait(400ms)
+    news = surtitle(untouched)
+    for glass in scenes[number - 1].tower.glasses {
+      target = css(glass_at(glass.place))
+      if tab.count(target) == 0 { continue }
+      tab.press_in(target, "enter")
+      expect tab.is_visible(news) and surtitle(tab).contains(tab.name_of(target))
+    }
+  }
 }
