@@ -67,7 +67,7 @@
       "above above above" 4.75rem
       "center center center" minmax(0, 1fr)
       "left tally right" 4rem
-      / 4.5rem 1fr 4.5rem;
+      / 4.5rem minmax(0, 1fr) 4.5rem;
   }
 
   .above { padding: 0.4rem 0.25rem 0; }

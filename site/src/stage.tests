@@ -1,4 +1,4 @@
-import test_tabs { BrowserTab, css, open_tab }
+import test_tabs { BrowserTab, css, open_tab, wait }
 import ./helpers { Silence, sing }
 import ./scenes { scenes }
 import ./speakers { Speakers }
@@ -48,4 +48,37 @@ test "every curtain call fits the stage, and its buttons can be pressed from top
 
     tab.click("Sing it again")
   }
+}
+
+// Taps a glass while there's news, and checks that both can be read and nothing is in the way.
+fn expect_room_for_tap(tab: BrowserTab, glass: Str, news: Str) {
+  tower = tab.bounding_box(css(".tower"))
+  tab.press_in(glass, "enter")
+  expect tab.has_text(css(".surtitle"), glass) and tab.has_text(css(".surtitle"), news)
+  expect tab.bounding_box(css(".tower")) == tower
+
+  (stage, lines) = (tab.bounding_box(css(".stage")), tab.bounding_box(css(".surtitle")))
+  expect stage.x <= lines.x and lines.x + lines.width <= stage.x + stage.width
+  expect stage.y <= lines.y and lines.y + lines.height <= tower.y
+  for part in tab.bounding_boxes(css("button, .review")) { expect not lines.overlaps(part) }
+}
+
+test "the longest news and the longest taps fit above the tower together, and don't move it" {
+  set_time_limit(5m)
+  tab = open_on_each_screen()
+  tab.visit("/?scene=3")
+  sing(tab, "C6")
+  expect_room_for_tap(tab, "A goblet with 3 of 5 measures rings D5", "the conductor’s glass!")
+
+  tab.visit("/?scene=6")
+  tab.click("Sing D5")
+  wait(1100ms)
+  expect_room_for_tap(tab, "A goblet with 5 of 5 measures rings B4", "She holds D5… A goblet")
+  wait(10s)
+  expect_room_for_tap(tab, "A goblet with 5 of 5 measures rings B4", "or start over.")
+
+  // His goblet ends up full, which is the longest sentence that a tap can have.
+  tab.visit("/?scene=10")
+  sing(tab, "B5 F5 C5")
+  expect_room_for_tap(tab, "The conductor’s goblet with 5 of 5 measures rings B4", "is cleared")
 }

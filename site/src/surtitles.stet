@@ -1,19 +1,29 @@
-// The line above the stage, which says what's happening.
+// The lines above the stage, which say what's happening, and what a tapped glass rings.
 import ./glassware { describe }
 import ./note { Note }
-import ./performance { Performance }
+import ./performance { Outcome, Performance }
 import ./show
 
+// Each line is its own status, so that a screen reader doesn't repeat one when the other changes.
 pub view Surtitle() {
-  <p class="surtitle" role="status">{@line}</p>
+  <div class="surtitle" class.both={@line != "" and @tap_line != ""}>
+    <p role="status">{@line}</p>
+    <p role="status" class="tap">{@tap_line}</p>
+  </div>
 }
 
-live line = match show.remark {
-  some(:tapped(glass)) => "{describe(glass)}{reach(glass.pitch())}."
+live line: Text = match show.remark {
+  // A tap replaces the advice, but never the news of a breath.
+  some(:tapped(_)) => story(show.performance) else ""
   some(:warm_up(note)) =>
     "No glass rings {note.label()}, so that was only a warm-up. It cost no breath."
   some(:hint(aria)) => "The prompter whispers, “{whisper(aria)}”"
   none => story(show.performance) else show.scene.advice
+}
+
+live tap_line: Text = match show.remark {
+  some(:tapped(glass)) => "{describe(glass)}{reach(glass.pitch())}."
+  else => ""
 }
 
 // While an attempt is lost, the page says why.
@@ -43,22 +53,28 @@ fn reach(note: Note) -> Str {
 
 // Returns none until she has sung.
 fn story(performance: Performance) -> Text? {
+  loss = reason_for_loss(performance.outcome())
   if performance.held is some(breath) {
     note = breath.note.label()
+    if loss is some(reason) { return "She holds {note}… {reason}" }
     if breath.shattered == 0 { return "She sings {note}…" }
     return "She holds {note}… {glasses(breath.shattered)}, and counting…"
   }
 
   breath = try performance.aria.last()
-  match performance.outcome() {
-    :unfinished => {
-      left = performance.tower.glasses.count(glass => not glass.is_conductors)
-      "{breath.note.label()} shattered {glasses(breath.shattered)}. {left} to go."
-    }
-    :cleared => "The tower is cleared in {performance.aria.size.with_noun("breath", "breaths")}!"
-    :disgraced => "That was the conductor’s glass! Undo the breath, or start over."
-    :drowned => "A goblet has filled to B4, below her range. Undo the breath, or start over."
+  if loss is some(reason) { return "{reason} Undo the breath, or start over." }
+  if performance.is_won() {
+    return "The tower is cleared in {performance.aria.size.with_noun("breath", "breaths")}!"
   }
+
+  left = performance.tower.glasses.count(glass => not glass.is_conductors)
+  "{breath.note.label()} shattered {glasses(breath.shattered)}. {left} to go."
+}
+
+table reason_for_loss(outcome: Outcome) -> Str? {
+  :disgraced              => "That was the conductor’s glass!"
+  :drowned                => "A goblet has filled to B4, below her range."
+  :unfinished or :cleared => none
 }
 
 fn glasses(count: Int) -> Text { count.with_noun("glass", "glasses") }

@@ -1,4 +1,4 @@
-import test_tabs { css, open_tab, wait }
+import test_tabs { css, open_tab, role, wait }
 import ./helpers { Silence, glass_at, sing, surtitle }
 import ./scenes { scenes }
 import ./speakers { Speakers }
@@ -41,4 +41,36 @@ test "whatever the news of a breath is, a tap on any glass leaves it showing" {
       expect tab.is_visible(news) and surtitle(tab).contains(tab.name_of(target))
     }
   }
+}
+
+test "a loss is told as soon as the drink lands, while she still holds the note" {
+  (number, note, reason) = each(
+    (6, "D5", "A goblet has filled to B4, below her range."),
+    (9, "G5", "That was the conductor’s glass!"),
+  )
+  tab = open_tab("/?scene={number}")
+  tab.click("Sing {note}")
+  wait(1100ms)
+  expect surtitle(tab) == "She holds {note}… {reason}"
+}
+
+test "a tap replaces the advice, a hint or a warm-up, but not the last breath's news" {
+  tab = open_tab("/")
+  (sung, news) = each(("", ""), ("A5", "A5 shattered 1 glass. 4 to go. "))
+  sing(tab, sung)
+  for button in each([], ["Hint"], ["Sing C5"]) { tab.click(button) }
+  tab.click("A goblet with 2 of 5 measures rings E5")
+  expect surtitle(tab) == "{news}A goblet with 2 of 5 measures rings E5."
+}
+
+// A screen reader may miss a status that arrives with its words already in it.
+test "the news and a tap each have a status, which is there before it has anything to say" {
+  tab = open_tab("/?scene=3")
+  expect tab.count(role(:status)) == 2
+  sing(tab, "C6")
+  tab.click("A goblet with 3 of 5 measures rings D5")
+  expect tab.texts(role(:status)) == [
+    "That was the conductor’s glass! Undo the breath, or start over.",
+    "A goblet with 3 of 5 measures rings D5.",
+  ]
 }
