@@ -1,5 +1,5 @@
 import test_tabs { css, open_tab, role, wait }
-import ./helpers { Silence, glass_at, sing, surtitle }
+import ./helpers { Silence, glass_at, sing, surtitle, tags }
 import ./scenes { scenes }
 import ./speakers { Speakers }
 
@@ -73,4 +73,26 @@ test "the news and a tap each have a status, which is there before it has anythi
     "That was the conductor’s glass! Undo the breath, or start over.",
     "A goblet with 3 of 5 measures rings D5.",
   ]
+}
+
+test "a tap's sentence outlasts a spill elsewhere, and goes when its own glass is retuned" {
+  tab = open_tab("/")
+  tab.click("Sing E5")
+  tab.click("The conductor’s flute with 1 of 3 measures rings C6")
+  sentence = "The conductor’s flute with 1 of 3 measures rings C6."
+  expect surtitle(tab) == "She sings E5… {sentence}"
+  wait(1100ms)
+  expect surtitle(tab) == "She holds E5… 1 glass, and counting… {sentence}"
+  wait(1050ms)
+  expect surtitle(tab) == "She holds E5… 3 glasses, and counting…" and tags(tab).ends_with("A5")
+}
+
+test "a tap's sentence outlasts the end of the breath" {
+  tab = open_tab("/?scene=17")
+  tab.click("Sing B5")
+  wait(900ms)
+  tab.click(css(".glass[transform='translate(506 600)']"))
+  wait(10s)
+  expect surtitle(tab)
+    == "B5 shattered 7 glasses. 13 to go. A cocktail glass with 3 of 4 measures rings F5."
 }
