@@ -1,5 +1,6 @@
 import test_tabs { css, open_tab, role, wait }
 import ./helpers { Silence, glass_at, sing, surtitle, tags }
+import ./note { vocal_range }
 import ./scenes { scenes }
 import ./speakers { Speakers }
 
@@ -95,4 +96,62 @@ test "a tap's sentence outlasts the end of the breath" {
   wait(10s)
   expect surtitle(tab)
     == "B5 shattered 7 glasses. 13 to go. A cocktail glass with 3 of 4 measures rings F5."
+}
+
+// These scenes are small, and their breaths last up to about three seconds.
+type EarlyScene = Int where 1 <= it <= 6
+type Delay = Int where 0 <= it <= 3000
+
+test "a tap's sentence stays for just as long as its glass stands unchanged" (
+  number: EarlyScene,
+  sung: u8,
+  tapped: u8,
+  delay_ms: Delay,
+) {
+  set_time_limit(5m)
+  tab = open_tab("/?scene={number}")
+  glasses = scenes[number - 1].tower.glasses
+  note = glasses[sung % glasses.size].pitch()
+  if vocal_range.has(note) { tab.click("Sing {note.label()}") }
+  wait(Duration.from_ms(delay_ms))
+
+  glass = css(glass_at(glasses[tapped % glasses.size].place))
+  if tab.count(glass) == 0 { return }
+  tab.press_in(glass, "enter")
+  name = tab.name_of(glass)
+  for _ in 0..8 {
+    is_unchanged = tab.count(glass) == 1 and tab.name_of(glass) == name
+    expect surtitle(tab).contains(name) == is_unchanged
+    wait(400ms)
+  }
+}
+
+test "a tap's sentence goes at a move, but not at a key that's dead" {
+  (sung, key, stays) = each(
+    ("A5", "4", false),
+    ("A5", "1", false),
+    ("A5", "h", false),
+    ("A5", "u", false),
+    ("A5", "r", false),
+    ("C6", "4", true),
+    ("C6", "h", true),
+    ("", "u", true),
+  )
+  tab = open_tab("/")
+  sing(tab, sung)
+  tab.click("A goblet with 2 of 5 measures rings E5")
+  tab.press(key)
+  expect tab.is_visible("A goblet with 2 of 5 measures rings E5.") == stays
+}
+
+test "a tap's sentence goes at another tap, and at another tower that has the same glass" {
+  tab = open_tab("/?scene=3")
+  tab.click("The conductor’s flute with 1 of 3 measures rings C6")
+  expect surtitle(tab) == "The conductor’s flute with 1 of 3 measures rings C6."
+  tab.click("A goblet with 3 of 5 measures rings D5")
+  expect surtitle(tab) == "A goblet with 3 of 5 measures rings D5."
+  tab.click("The conductor’s flute with 1 of 3 measures rings C6")
+  tab.click("Program")
+  tab.click(css(".entry", showing: "Warming Up"))
+  expect surtitle(tab) == scenes[0].advice
 }
