@@ -39,12 +39,18 @@ pub live standing = @performance.tower.glasses.filter(glass => {
   not (@wave is some(wave) and wave.broken.has(glass))
 })
 
+// The glass that was tapped, until it bursts or is retuned.
+pub live tapped: Glass? = match @remark {
+  some(:tapped(glass)) if @standing.has(glass) => glass
+  else => none
+}
+
 // The first wave of the note that the player is thinking about. The rest of the chain is theirs to
 // work out.
-pub live preview: Wave? = match (@considered, @remark) {
+pub live preview: Wave? = match (@considered, @tapped) {
   _ if not @performance.can_sing() => none
   (some(note), _) => @performance.tower.wave(note)
-  (_, some(:tapped(glass))) if vocal_range.has(glass.pitch()) =>
+  (_, some(glass)) if vocal_range.has(glass.pitch()) =>
     @performance.tower.wave(glass.pitch())
   else => none
 }
@@ -53,7 +59,7 @@ pub live preview: Wave? = match (@considered, @remark) {
 tested claim @held_note is none or @sounding == @held_note
 
 // The surtitle never goes on naming a pitch that the glass no longer has.
-tested claim if @remark is some(:tapped(glass)) { @performance.tower.glasses.has(glass) }
+tested claim if @tapped is some(glass) { @performance.tower.glasses.has(glass) }
 
 // A glass that's still in the puzzle is off the stage only if it's bursting at the held note.
 tested claim every glass in @performance.tower.glasses {
@@ -111,7 +117,6 @@ action hold(note: Note) {
 
     await sleep(pour_time)
     @performance = landed
-    @remark = none
   }
 
   rest()
@@ -144,6 +149,7 @@ fn hush() {
 }
 
 pub fn take_back() {
+  if not @can_undo { return }
   hush()
   @history.undo(edit @performance)
 }

@@ -22,14 +22,15 @@ test "a tap follows a glass as it's retuned, even in the middle of a breath" {
   wait(700ms)
   tab.press_in("The conductor’s flute with 1 of 3 measures rings C6", "enter")
   expect heard().last() == Cue.chime(1046.5)
-  expect surtitle(tab) == "The conductor’s flute with 1 of 3 measures rings C6."
+  expect surtitle(tab) == "She sings F5… The conductor’s flute with 1 of 3 measures rings C6."
 
   // The drink lands, so the name that was given would now be wrong.
   wait(400ms)
   expect surtitle(tab) == "F5 shattered 3 glasses. 2 to go."
   tab.press("space")
   expect heard().last() == Cue.chime(987.77)
-  expect surtitle(tab) == "The conductor’s flute with 2 of 3 measures rings B5."
+  expect surtitle(tab)
+    == "F5 shattered 3 glasses. 2 to go. The conductor’s flute with 2 of 3 measures rings B5."
 }
 
 test "she holds one note through a whole chain, and then the house applauds" {

@@ -21,10 +21,7 @@ live line: Text = match show.remark {
   none => story(show.performance) else show.scene.advice
 }
 
-live tap_line: Text = match show.remark {
-  some(:tapped(glass)) => "{describe(glass)}{reach(glass.pitch())}."
-  else => ""
-}
+live tap_line = show.tapped.map(glass => "{describe(glass)}{reach(glass.pitch())}.") else ""
 
 // While an attempt is lost, the page says why.
 tested claim match show.performance.outcome() {

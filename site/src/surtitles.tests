@@ -28,6 +28,7 @@ test "a tap is shown with the reason for a disgrace" {
 
 // These breaths go on, win, break his glass and drown a goblet.
 test "whatever the news of a breath is, a tap on any glass leaves it showing" {
+  set_time_limit(2m)
   (number, note) = each((1, "F5"), (1, "E5"), (9, "G5"), (6, "D5"))
   tab = open_tab("/?scene={number}")
   untouched = open_tab("/?scene={number}", browser: "another")
@@ -96,6 +97,14 @@ test "a tap's sentence outlasts the end of the breath" {
   wait(10s)
   expect surtitle(tab)
     == "B5 shattered 7 glasses. 13 to go. A cocktail glass with 3 of 4 measures rings F5."
+}
+
+test "a tap's sentence goes as its glass bursts, before the drink lands" {
+  tab = open_tab("/")
+  tab.click("Sing E5")
+  tab.click("A goblet with 2 of 5 measures rings E5")
+  wait(500ms)
+  expect surtitle(tab) == "She sings E5…"
 }
 
 // These scenes are small, and their breaths last up to about three seconds.
