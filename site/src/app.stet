@@ -68,7 +68,7 @@ view Moves() {
     <button class.primary={@is_lost} disabled={not show.can_undo} on.click={show.take_back()}>
       <Icon name={icons.undo_2}/>"Undo"
     </button>
-    <button disabled={not show.can_undo} on.click={show.start_over()}>
+    <button disabled={not show.has_sung} on.click={show.start_over()}>
       <Icon name={icons.rotate_ccw}/>"Start over"
     </button>
     <button disabled={not show.performance.can_sing()} on.click={show.ask_for_hint()}>

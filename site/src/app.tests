@@ -53,10 +53,13 @@ test "other keys do nothing while she holds a note" {
 test "a breath can be taken back at any point, and stays taken back" {
   tab = open_tab("/")
   tab.click("Sing E5")
-  wait(each(100ms, 700ms, 1200ms, 1800ms, 10s))
-  tab.click(each("Undo", "Start over"))
+  delay = each(100ms, 700ms, 1200ms, 1800ms, 10s)
+  wait(delay)
+  button = each("Undo", "Start over")
+  tab.click(button)
   wait(10s)
-  expect tags(tab) == "E5 F5 F5 F5 A5 C6" and tab.is_disabled("Undo")
+  expect tags(tab) == "E5 F5 F5 F5 A5 C6"
+  expect tab.is_enabled("Undo") == (button == "Start over" and delay == 10s)
   expect tally(tab) == "11 measures: 11 in glasses, 0 on the floor"
 }
 

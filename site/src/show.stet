@@ -17,7 +17,9 @@ pub type Remark = tapped(Glass) | warm_up(Note) | hint(aria: List<Note>?)
 
 pub var scene = scenes[0]
 pub var performance = Performance(scenes[0].tower)
-var history = undo.History<Performance>.new()
+
+// The positions before each breath and each Start over on this tower, however many there have been.
+var history = undo.History<Performance>.new(max_steps: Size.largest())
 
 // The latest wave, for drawing its shards and streams. It takes effect only when the drink lands,
 // so the tags and the puzzle change at the same moment.
@@ -34,6 +36,7 @@ pub live held_note = @performance.held?.note
 pub live is_won = @performance.is_won()
 pub live hinted_note: Note? = if @remark is some(:hint(some(aria))) { aria.first() } else { none }
 pub live can_undo = @history.can_undo()
+pub live has_sung = not @performance.notes().is_empty()
 
 pub live standing = @performance.tower.glasses.filter(glass => {
   not (@wave is some(wave) and wave.broken.has(glass))
@@ -50,8 +53,7 @@ pub live tapped: Glass? = match @remark {
 pub live preview: Wave? = match (@considered, @tapped) {
   _ if not @performance.can_sing() => none
   (some(note), _) => @performance.tower.wave(note)
-  (_, some(glass)) if vocal_range.has(glass.pitch()) =>
-    @performance.tower.wave(glass.pitch())
+  (_, some(glass)) if vocal_range.has(glass.pitch()) => @performance.tower.wave(glass.pitch())
   else => none
 }
 
@@ -68,6 +70,9 @@ tested claim every glass in @performance.tower.glasses {
 
 // The drink that's accounted for is this scene's, through Undo and changes of scene too.
 tested claim @performance.served == @scene.tower.in_glasses()
+
+// Neither Undo nor Start over leaves her stranded in the middle of a breath.
+tested claim hold.running == (@held_note is not none)
 
 pub fn is_doomed(glass: Glass) -> Bool { @preview is some(wave) and wave.broken.has(glass) }
 
@@ -155,12 +160,16 @@ pub fn take_back() {
 }
 
 pub fn start_over() {
+  // A breath that she's in the middle of is dropped, so Undo returns to just before it.
+  if @held_note is not none { take_back() }
   hush()
+  if @has_sung { @history.record(@performance) }
   @performance = Performance(@scene.tower)
-  @history.clear()
 }
 
 pub fn open(take next: Scene) {
+  hush()
   @scene = next
-  start_over()
+  @performance = Performance(@scene.tower)
+  @history.clear()
 }
