@@ -93,3 +93,78 @@ test "a reload starts the tower afresh" {
   tab.reload()
   expect position(tab) == fresh and tab.is_disabled("Undo")
 }
+
+type Move = undo | start_over | change_tower
+
+// Times at which a breath is sure to be going on: before its first burst, and during that pour.
+table Cut | time: Duration {
+  early   | 100ms
+  pouring | 700ms
+}
+
+// She sings the note of one of the standing glasses, if she can. Then comes a move, which may cut
+// that breath short.
+data Turn { glass: u8?, cut: Cut?, move: Move? }
+type Turns = List<Turn> where it.size <= 10
+
+fn replay(index: Int, notes: [Note]) -> Performance {
+  var replayed = Performance(scenes[index].tower)
+  for note in notes { _ = replayed.sing(note) }
+  replayed
+}
+
+// In the model, a position is the notes that led to it.
+test "Undo and Start over agree with a plain list of earlier positions" (turns: Turns) {
+  set_time_limit(5m)
+  tab = open_tab("/")
+  var index = 0, notes = List<Note>(), earlier = List<List<Note>>()
+  for turn in turns {
+    start = replay(index, notes)
+    var is_cut_short = false
+    if turn.glass is some(choice) and start.can_sing() {
+      note = start.tower.glasses[choice % start.tower.glasses.size].pitch()
+      tab.press("{Int(note)}")
+      if turn.cut is some(cut) and turn.move is not none {
+        wait(cut.time)
+        is_cut_short = true
+      } else {
+        wait(10s)
+        earlier.push(notes)
+        notes.push(note)
+      }
+    }
+
+    saved = tab.stored(:local, "career")
+    match turn.move {
+      some(:undo) => {
+        tab.press("u")
+        if not is_cut_short { notes = earlier.pop() else notes }
+      }
+      some(:start_over) => {
+        tab.press("r")
+        if not notes.is_empty() { earlier.push(notes) }
+        notes = []
+      }
+      some(:change_tower) => {
+        index = 1 - index
+        tab.click("Program")
+        tab.click(css(".entry", showing: scenes[index].title))
+        notes = []
+        earlier = []
+      }
+      none => {}
+    }
+
+    wait(2s)
+    now = replay(index, notes)
+    expect tags(tab) == now.tower.glasses.map(glass => glass.pitch().label()).join(" ")
+    expect tally(tab)
+      .ends_with(" {now.tower.in_glasses()} in glasses, {now.tower.floor} on the floor")
+    expect tab.name_of(css(".score svg"))
+      == "Sung so far: {notes.map(note => note.label()).join(", ")}".trim()
+    expect tab.is_visible("Sing it again") == now.is_won()
+    expect tab.is_disabled("Undo") == earlier.is_empty()
+    expect tab.is_disabled("Start over") == notes.is_empty()
+    expect tab.stored(:local, "career") == saved
+  }
+}
