@@ -13,6 +13,10 @@ pub view CurtainCall() {
   live breaths = show.performance.aria.size
   live earned = show.scene.roses_for(@breaths)
 
+  // A win that Undo brings back has no wave. It mustn't take the focus, or the next press that's
+  // meant for Undo would leave the tower.
+  live is_just_won = show.wave is not none
+
   <div class="curtain-call">
     for i in 0..@earned * @earned * 2 {
       <span
@@ -38,9 +42,9 @@ pub view CurtainCall() {
       <div class="row">
         <button on.click={show.start_over()}>"Sing it again"</button>
         if evening.now_playing.next() is some(next) {
-          <button class="primary" autofocus on.click={evening.go_to(next)}>"Next scene"</button>
+          <button class="primary" autofocus={@is_just_won} on.click={evening.go_to(next)}>"Next scene"</button>
         } else {
-          <button class="primary" autofocus on.click={evening.go_to(evening.any_encore())}>
+          <button class="primary" autofocus={@is_just_won} on.click={evening.go_to(evening.any_encore())}>
             "Encore!"
           </button>
         }

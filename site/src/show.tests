@@ -65,6 +65,16 @@ test "Undo takes back Sing it again, with the curtain call and the roses" {
   expect tab.name_of(css(".entry[aria-current='true'] .roses")) == "3 of 3 roses"
 }
 
+test "a curtain call that Undo brings back leaves the focus on Undo, for the next press" {
+  tab = open_tab("/")
+  helpers.sing(tab, "A5 E5")
+  expect tab.is_focused("Next scene")
+  tab.click("Sing it again")
+  tab.press_in("Undo", "enter")
+  tab.press("enter")
+  expect surtitle(tab) == "A5 shattered 1 glass. 4 to go."
+}
+
 test "Undo brings back a lost attempt, and the reason for it" {
   tab = open_tab("/?scene=6")
   helpers.sing(tab, "D5")
