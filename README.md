@@ -42,14 +42,14 @@ a hint, undo, start over or change tower.
 Start over, R and "Sing it again" are one step that Undo takes back, even after a win or a loss, and
 further Undos go on back through that attempt. A breath that she's in the middle of is dropped, so Undo
 returns to just before it. If it was her first, it's only dropped. With nothing sung, Start over is
-disabled, and R adds no step.
+disabled, and R adds no step: it only ends a warm-up, a hint or a tap's sentence. Undo has no limit.
 
 ## What a change mustn't break
 
 Besides the rules in SPEC.md and above:
 
 - **The page never names a pitch for a glass that no longer rings at it.**
-- **While an attempt is lost, the page says why.**
+- **While an attempt is lost, the page says why,** even if she's still holding the note.
 - **Undo returns exactly to a position that the player was in on this tower,** with every measure
   where it was, and takes away no saved roses.
 - **A tap's sentence and the news cover no glass or button,** and the tower doesn't move for them.
@@ -112,16 +112,22 @@ and then shows, plays and saves their answers, is only tested.
 - **Saved roses.** career.tests loads a save that's written out by hand, for each of the eighteen
   scenes, checks when a win is saved, and has other tabs save over it. Browsers don't lock this
   storage, so of two wins within a few milliseconds, one is still lost if its tab closes just then.
-- That nothing covers a glass as a scene opens, or the curtain call's buttons, on five sizes of
-  screen (stage.tests). Another device's fonts may wrap differently.
+- **How long a tap's sentence stays.** surtitles.tests taps a drawn glass at a drawn moment of a
+  breath, and compares the sentence with that glass from then on. It also taps beside each kind of news.
+- **Undo and Start over.** show.tests compares the glasses, the floor, the staff and the saved roses
+  with a plain list of earlier positions, in drawn sessions that cut breaths short and change tower.
+- That nothing covers a glass as a scene opens, or the curtain call's buttons, and that the longest
+  news and taps fit above the tower together, on five sizes of screen (stage.tests). Another device's
+  fonts may wrap differently. The curtain call itself may stand in front of the conductor's glass.
 - That the note being sung is the one that breaks glasses, that a named pitch never goes stale, that
-  only a bursting glass is missing from the stage, and that the tally is this scene's. These are the
-  tested claims in show.stet, which are checked after each event in the page tests.
+  only a bursting glass is missing from the stage, that the tally is this scene's, that a breath is
+  never left hanging, and that a lost attempt says why. These are the tested claims in show.stet and
+  surtitles.stet, which are checked after each event in the page tests.
 - The tables: each shape's capacity and empty pitch, and each note's name and frequency. Also that
   each scene has just one conductor's glass.
 - That par is the fewest breaths, and that hints are right. The solver is compared with trying every
   aria on small towers, and a page test plays all eighteen scenes.
-- Everything else that the page shows, and Undo and addresses.
+- Everything else that the page shows, and addresses.
 
 The recordings are rendered offline, on a clock that the script controls. So nothing checks a real
 speaker or the timbre, and the phone call is only an imitation of one.
