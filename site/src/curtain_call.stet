@@ -42,9 +42,15 @@ pub view CurtainCall() {
       <div class="row">
         <button on.click={show.start_over()}>"Sing it again"</button>
         if evening.now_playing.next() is some(next) {
-          <button class="primary" autofocus={@is_just_won} on.click={evening.go_to(next)}>"Next scene"</button>
+          <button class="primary" autofocus={@is_just_won} on.click={evening.go_to(next)}>
+            "Next scene"
+          </button>
         } else {
-          <button class="primary" autofocus={@is_just_won} on.click={evening.go_to(evening.any_encore())}>
+          <button
+            class="primary"
+            autofocus={@is_just_won}
+            on.click={evening.go_to(evening.any_encore())}
+          >
             "Encore!"
           </button>
         }
