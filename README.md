@@ -4,8 +4,8 @@ A puzzle of chain reactions. Sing one note, and every glass that's tuned to it b
 spills into the glasses below, which ring lower as they fill, and any that settles on the held note
 bursts too. Clear the tower in as few breaths as you can, and spare the conductor's glass.
 
-There are eighteen scenes, and then encores that are made on the spot. Each has an address that can
-be shared. Every sound is synthesized by the page.
+There are eighteen scenes, three tours of fifty nights, and encores that are made on the spot. Each
+tower has an address that can be shared. Every sound is synthesized by the page.
 
     stet run --watch      # serves it at http://127.0.0.1:8080
     stet prove            # proves the claims
@@ -19,7 +19,7 @@ It's written in Stet, whose pages are experimental. It has been tried only in Ch
 
 Press a key on the screen, or 1 to 8, to sing. Tap a glass to hear and read its pitch. Tapping a
 glass, or pointing at a key, also shows where that note would spill first. Undo (U), Start over (R)
-and Hint (H) are free.
+and Hint (H) are free, except that a hint has a price on tour.
 
 - A flute holds 3 measures and rings D6 when it's empty. A cocktail glass holds 4 and starts at B5,
   and a goblet holds 5 and starts at G5. Each measure lowers a glass by one step of C major.
@@ -30,9 +30,12 @@ and Hint (H) are free.
 - Pitches are compared once a spill has settled, so a glass that's filled past the note survives.
 - Breaking the conductor's glass ends the attempt. So does filling another goblet to B4, below her range.
 - Par earns three roses, one breath more earns two, and any other win earns one. The browser keeps
-  each scene's best result and the sound switch. A win is saved as its last glass bursts.
+  each scene's and night's best result, and the sound switch. A win is saved as its last glass bursts.
 - Encores' roses are shown, but aren't kept.
 - A reload or a change of address starts the tower afresh, with nothing to undo.
+- At a dead end, Hint gives the fewest breaths to undo before the tower can be cleared, even over par.
+- The preview marks a goblet that would fill to B4 with a warning sign and "Too low", unless it's the
+  conductor's.
 
 A tap's sentence is shown together with the news of the breath: what she's holding, what it shattered,
 the win, or the reason for the loss. It replaces only a scene's opening advice, a hint or a warm-up
@@ -43,6 +46,35 @@ Start over, R and "Sing it again" are one step that Undo takes back, even after 
 further Undos go on back through that attempt. A breath that she's in the middle of is dropped, so Undo
 returns to just before it. If it was her first, it's only dropped. With nothing sung, Start over is
 disabled, and R adds no step: it only ends a warm-up, a hint or a tap's sentence. Undo has no limit.
+
+## On tour
+
+| Tour | Glasses, with the conductor's | Par | Waves in the longest breath |
+|-|-|-|-|
+| 1, The Provinces | 8 to 11 | 3 | 3 or more |
+| 2, The Capitals | 12 to 16 | 4 | 4 or more |
+| 3, The World | 17 to 21 | 5 | 5 or more |
+
+A wave is one bursting of glasses together. Just one sequence of breaths makes a night's par. It has
+the long breath in the table, and averages at least two waves a breath. No tower repeats or mirrors
+another night's or a scene's. Each tour has at least five outlines, never the same on two nights
+running, and none taller or wider than scene 18.
+
+- `?tour=2&night=17` opens that night. `?tour=2` goes to the tour's first night not yet won, or to
+  night 1 if all are. An address that names an encore or a scene ignores its tour, even if it's bad.
+- The bare address, like any bad one, goes to the first scene not yet won, then to the first such
+  night, taking the tours in order, and to scene 1 once everything is won.
+- Scene 18's curtain call offers "Go on tour", which goes where `?tour=1` does. A night's offers "Next
+  night", also from night 50 into the next tour, and the last of all offers "Encore!".
+- The Program has a tab for the scenes and one for each tour, with its roses, and opens at the one
+  that's on. A tour's nights are one stop for the Tab key, and the arrows, Home and End move among them.
+  Nothing is locked, and a tour's roses don't count toward the scenes' 54.
+- Once Hint has answered on a night, even to say that there's no way, a later win there earns two
+  roses at most. The opening advice says so, and so does a line under Hint for as long as the night is
+  on. The curtain call says when that cost a rose, which it does only to a win at par.
+- Undo and Start over don't lift the price, but a reload or a change of address does. Choosing the
+  night that's already on only closes the Program, as it does for a scene.
+- A win that Undo brings back shows the roses that it earned then.
 
 ## What a change mustn't break
 
@@ -59,9 +91,13 @@ Besides the rules in SPEC.md and above:
 - **An encore's address always gives the same tower and par.** That depends on encore.stet, on the
   rules, and on the five scenes of 9 to 14 glasses that encores start from. A new scene of that size
   has to be kept out of `models`.
-- **Saved roses last.** A result is saved as a number of breaths under the scene's title. So a scene
-  that's renamed has to go on finding its old results, and a par can't be lowered. If another
-  tab saves over a win, the tab that won it saves it again.
+- **A night's address always gives the same tower,** which can be cleared in its par and no fewer
+  breaths, with the chains promised above.
+- **Saved roses are never lost, lowered or credited to another tower.** A result is saved as a number
+  of breaths under the title of its scene or night. So a scene or a tour that's renamed has to go on
+  finding its old results, and a par can't be changed. If another tab saves over a win, the tab that
+  won it saves it again.
+- **A win after a hint never earns a night's third rose.** At par, it's saved as one breath over.
 
 ## What's proved
 
