@@ -78,6 +78,29 @@ test "the prompter knows a dead end" {
   expect surtitle(tab) == "The prompter whispers, “There’s no way from here. Undo a breath.”"
 }
 
+test "the prompter counts the breaths that have to go" {
+  tab = open_tab("/?scene=14")
+  sing(tab, "C5 D5 E5")
+  for (undos, whisper) in [
+    (0, "There’s no way from here. Undo 3 breaths."),
+    (2, "There’s no way from here. Undo a breath."),
+    (1, "Sing F5."),
+  ] {
+    for _ in 0..undos { tab.click("Undo") }
+    tab.click("Hint")
+    expect surtitle(tab) == "The prompter whispers, “{whisper}”"
+  }
+}
+
+test "the prompter leaves the breaths that can stay, also after Start over is taken back" {
+  tab = open_tab("/?scene=12")
+  sing(tab, "C5 A5 D5")
+  for key in each([], ["r", "u"]) { tab.press(key) }
+  tab.click("Hint")
+  expect surtitle(tab) == "The prompter whispers, “There’s no way from here. Undo 2 breaths.”"
+  expect tab.count(css(".hinted")) == 0
+}
+
 test "filling a goblet to the brim stops the show" {
   tab = open_tab("/?scene=6")
   sing(tab, "E5")

@@ -5,7 +5,7 @@ import ./glass { Glass, Place }
 import ./note { Note, vocal_range }
 import ./performance { Performance }
 import ./scenes { Scene, scenes }
-import ./solver { shortest_aria }
+import ./solver { Hint }
 import ./speakers { Speakers }
 import ./tower { Wave }
 
@@ -13,7 +13,7 @@ const ring_time = 450ms
 const pour_time = 600ms
 
 // Something that the player did which changed nothing, but which deserves an answer.
-pub type Remark = tapped(Glass) | warm_up(Note) | hint(aria: List<Note>?)
+pub type Remark = tapped(Glass) | warm_up(Note) | hint(Hint)
 
 pub var scene = scenes[0]
 pub var performance = Performance(scenes[0].tower)
@@ -34,7 +34,7 @@ var considered: Note? = none
 
 pub live held_note = @performance.held?.note
 pub live is_won = @performance.is_won()
-pub live hinted_note: Note? = if @remark is some(:hint(some(aria))) { aria.first() } else { none }
+pub live hinted_note: Note? = if @remark is some(:hint(:sing(aria))) { aria.first() } else { none }
 pub live can_undo = @history.can_undo()
 pub live has_sung = not @performance.notes().is_empty()
 
@@ -88,7 +88,7 @@ pub fn tap(place: Place) {
 pub fn chime(glass: Glass) { Speakers.play(:chime(glass.pitch().hertz)) }
 
 pub fn ask_for_hint() {
-  if @performance.can_sing() { @remark = :hint(shortest_aria(@performance.tower)) }
+  if @performance.can_sing() { @remark = :hint(solver.hint(@scene.tower, @performance)) }
 }
 
 pub fn sing(note: Note) {

@@ -22,3 +22,20 @@ pub fn shortest_aria(tower: Tower) -> List<Note>? {
 
   none
 }
+
+// What the prompter knows: the shortest way on from here, or else how far back there is one.
+pub type Hint = sing(aria: List<Note>) | undo(breaths: Int)
+
+// `start` is the tower that the performance began with, which has to be one that can be cleared.
+pub fn hint(start: Tower, performance: Performance) -> Hint {
+  if shortest_aria(performance.tower) is some(aria) { return :sing(aria) }
+
+  sung = performance.notes()
+  for undone in 1..sung.size {
+    var earlier = Performance(start)
+    for note in sung[..sung.size - undone] { _ = earlier.sing(note) }
+    if shortest_aria(earlier.tower) is not none { return :undo(undone) }
+  }
+
+  :undo(sung.size)
+}

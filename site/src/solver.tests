@@ -1,4 +1,5 @@
 import ./glass { Place, Shape }
+import ./scenes { scenes }
 import ./sketch { sketch }
 
 test "it prefers a chain to breaking the glasses one by one" {
@@ -38,4 +39,25 @@ test "it agrees with trying every aria" (slots: [(Shape, u8); 6], conductors: u8
   expect not can_clear_within(performance, aria.size - 1)
   for note in aria { expect performance.sing(note) }
   expect performance.outcome() == :cleared
+}
+
+// `path` has each position of an attempt so far. This checks the last, and all that can follow it.
+fn expect_right_hints(path: [Performance]) {
+  now = path[path.size - 1]
+  if not now.can_sing() { return }
+  last_hope =
+    path.find_last_where(position => can_clear_within(position, position.tower.glasses.size))
+  match hint(path[0].tower, now) {
+    :sing(_) => expect last_hope == path.size - 1
+    :undo(breaths) => expect breaths > 0 and last_hope == path.size - 1 - breaths
+  }
+
+  for note in vocal_range {
+    var next = copy now
+    if next.sing(note) { expect_right_hints(path + [next]) }
+  }
+}
+
+test "at every dead end in Act I, a hint goes back just as far as it has to" {
+  for scene in scenes[..6] { expect_right_hints([Performance(scene.tower)]) }
 }

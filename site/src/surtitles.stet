@@ -3,6 +3,7 @@ import ./glassware { describe }
 import ./note { Note }
 import ./performance { Outcome, Performance }
 import ./show
+import ./solver { Hint }
 
 // Each line is its own status, so that a screen reader doesn't repeat one when the other changes.
 pub view Surtitle() {
@@ -17,7 +18,7 @@ live line: Text = match show.remark {
   some(:tapped(_)) => story(show.performance) else ""
   some(:warm_up(note)) =>
     "No glass rings {note.label()}, so that was only a warm-up. It cost no breath."
-  some(:hint(aria)) => "The prompter whispers, “{whisper(aria)}”"
+  some(:hint(hint)) => "The prompter whispers, “{whisper(hint)}”"
   none => story(show.performance) else show.scene.advice
 }
 
@@ -30,8 +31,15 @@ tested claim match show.performance.outcome() {
   :unfinished | :cleared => true
 }
 
-fn whisper(aria: List<Note>?) -> Text {
-  notes = aria else return "There’s no way from here. Undo a breath."
+fn whisper(hint: Hint) -> Text {
+  match hint {
+    :sing(aria) => next_note(aria)
+    :undo(1) => "There’s no way from here. Undo a breath."
+    :undo(breaths) => "There’s no way from here. Undo {breaths} breaths."
+  }
+}
+
+fn next_note(notes: [Note]) -> Text {
   next = notes.first() else return "Take a bow."
   total = show.performance.aria.size + notes.size
   if total <= show.scene.par { return "Sing {next.label()}." }
