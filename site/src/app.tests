@@ -129,6 +129,26 @@ test "tapping a glass shows the spill of every glass that shares its note" {
   expect tab.count(css(".route")) == 0
 }
 
+test "the preview warns of a goblet that would drown, and of no other glass" {
+  tab = open_tab("/?scene=6")
+  if each(true, false) {
+    tab.hover("Sing D5")
+  } else {
+    tab.click("A goblet with 3 of 5 measures rings D5")
+  }
+
+  expect tab.texts(css(".fatal text")) == ["+1 → B4", "Too low"]
+  expect tab.count(css(".fatal .sign")) == 1 and tab.count(css(".sign")) == 1
+  expect tab.count(css(".retuning")) > 1
+}
+
+test "the preview doesn't warn of the conductor's goblet, which is safe at B4" {
+  tab = open_tab("/?scene=10")
+  tab.hover("Sing E5")
+  expect tab.is_visible("+1 → B4") and not tab.is_visible("Too low")
+  expect tab.count(css(".fatal")) == 0
+}
+
 test "a tapped glass takes the preview from a key that the pointer is resting on" {
   tab = open_tab("/")
   tab.hover("Sing E5")

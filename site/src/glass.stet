@@ -25,6 +25,13 @@ pub fn Glass.pitch(self) -> Note {
   Note.all[Int(@shape.empty_pitch) - @measures]
 }
 
+// Nothing can bring such a glass back into her range. That's no harm to his, which has to stay whole.
+pub fn Glass.is_drowned(self) -> Bool {
+  claim result == (not @is_conductors and @pitch() == :b4)
+
+  not @is_conductors and @pitch().is_too_low()
+}
+
 // A glass apart from what's in it.
 pub fn Glass.emptied(self) -> Glass {
   // The claims about a wave's survivors compare them by this, so it mustn't hide anything else.

@@ -44,10 +44,7 @@ pub fn Performance.outcome(self) -> Outcome {
   glasses = @tower.glasses
   if not glasses.any(glass => glass.is_conductors) { return :disgraced }
   if glasses.all(glass => glass.is_conductors) { return :cleared }
-  if glasses.any(glass => not glass.is_conductors and glass.pitch().is_too_low()) {
-    return :drowned
-  }
-
+  if glasses.any(glass => glass.is_drowned()) { return :drowned }
   :unfinished
 }
 

@@ -17,6 +17,11 @@
 .retuning text { fill: white; font-size: 16px; font-weight: 700; text-anchor: middle; }
 .retuning tspan { fill: var(--note); }
 
+.fatal rect { fill: #b3121f; stroke: white; stroke-width: 2.5; }
+.fatal tspan { fill: white; }
+.sign { fill: #ffe14d; stroke: #ffe14d; stroke-width: 2; stroke-linejoin: round; }
+.exclamation { stroke: var(--night); stroke-width: 2.6; stroke-linecap: round; }
+
 .flash { fill: var(--note); animation: flash 0.35s ease-out both; }
 .shard { fill: #eaf2ff; animation: fly 1s both; }
 .shard.wet { fill: var(--note); }

@@ -45,12 +45,23 @@ pub view Retunings(wave: Wave) {
   for glass in wave.after.glasses key glass.place {
     gain = wave.gain_at(glass.place)
     if gain > 0 {
-      <g class="retuning note-{glass.pitch().name}" transform={move_to(glass.place)}>
-        <rect x="-41" y="-93" width="82" height="23" rx="6"/>
+      <g
+        class="retuning note-{glass.pitch().name}"
+        class.fatal={glass.is_drowned()}
+        transform={move_to(glass.place)}
+      >
+        <rect x="-41" y="-93" width="82" height={if glass.is_drowned() { 62 } else { 23 }} rx="6"/>
         <text y="-76">"+{gain} → " <tspan>{glass.pitch().label()}</tspan></text>
+        if glass.is_drowned() { <Warning/> }
       </g>
     }
   }
+}
+
+view Warning() {
+  <path class="sign" d="M0 -71 L11 -53 H-11 Z"/>
+  <path class="exclamation" d="M0 -65 v5 m0 4 v0.1"/>
+  <text y="-36">"Too low"</text>
 }
 
 view Shards(glass: Glass) {
