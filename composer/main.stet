@@ -75,7 +75,10 @@ fn Draft.flaws(self) -> Int {
   par = @aria.size
   left = performance.tower.glasses.count(glass => not glass.is_conductors)
   is_lost = performance.outcome() is :disgraced | :drowned
-  short_by = max(0, par - (waves.max() else 0)) + max(0, 2 * par - waves.sum())
+
+  // Two waves a breath is the least. A larger tower gets more, to be as lively as the scenes.
+  wanted = max(2 * par, @glasses.size * 2 / 3)
+  short_by = max(0, par - (waves.max() else 0)) + max(0, wanted - waves.sum())
   left + short_by + 2 * waves.count(count => count == 0) + @dullness() + if is_lost { 3 } else { 0 }
 }
 
