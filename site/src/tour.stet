@@ -1,0 +1,37 @@
+// The three tours, which have one tower a night.
+import ./scenes { Scene }
+import ./sketch { sketch }
+
+pub const nights_per_tour = 50
+
+pub type Night = Int where 1 <= it <= nights_per_tour
+
+pub table Tour | title: Str      | par: Int {
+  provinces    | "The Provinces" | 3
+  capitals     | "The Capitals"  | 4
+  world        | "The World"     | 5
+}
+
+// The program in composer/ found these towers. Players have shared them and saved roses for them,
+// so they mustn't change.
+const provinces: Str = embed "nights/provinces.txt"
+const capitals: Str = embed "nights/capitals.txt"
+const world: Str = embed "nights/world.txt"
+
+const pictures = [provinces, capitals, world].map(file => split_nights(file))
+
+// A night is a line with its number and then a sketch, and a blank line comes between nights.
+fn split_nights(file: Str) -> List<Text> {
+  file.split_text("\n\n")
+    .list()
+    .map(night => Text(night.cut('\n').1 else panic("a night has no sketch")))
+}
+
+pub fn Tour.scene(self, night: Night) -> Scene {
+  Scene {
+    title: "{@title}, Night {night}",
+    advice: "Just one sequence of breaths makes par.",
+    par: @par,
+    tower: sketch(pictures[Int(self)][night - 1]),
+  }
+}
