@@ -1,13 +1,14 @@
 // Which tower is on the stage, and what comes after it.
 import ./encore
 import ./scenes { Scene, scenes }
+import ./tour { Night, Tour, nights_per_tour }
 
 pub const acts: List<Text> = ["Act I", "Act II", "Act III"]
 pub const scenes_per_act = 6
 
 pub type SceneIndex = Int where 0 <= it < scenes.size
 
-pub type Billing = scene(SceneIndex) | encore(number: u32)
+pub type Billing = scene(SceneIndex) | night(Tour, Night) | encore(number: u32)
 
 // Reads the number in an address such as "?scene=3", which counts from 1.
 pub fn Billing.parse_scene(text: Str) -> Billing? {
@@ -15,11 +16,16 @@ pub fn Billing.parse_scene(text: Str) -> Billing? {
   if 1 <= number <= scenes.size { :scene(number - 1) } else { none }
 }
 
+pub fn Billing.parse_night(tour: Tour, text: Str) -> Billing? {
+  :night(tour, try Night.of(try text.to_int()))
+}
+
 pub fn Billing.parse_encore(text: Str) -> Billing? { :encore(try u32.of(try text.to_int())) }
 
 pub fn Billing.heading(self) -> Text {
   match self {
     :scene(index) => "{acts[index / scenes_per_act]}, Scene {index % scenes_per_act + 1}"
+    :night(_, _) => "On Tour"
     :encore(_) => "Encore"
   }
 }
@@ -27,13 +33,19 @@ pub fn Billing.heading(self) -> Text {
 pub fn Billing.staged(self) -> Scene {
   match self {
     :scene(index) => scenes[index]
+    :night(tour, night) => tour.scene(night)
     :encore(number) => encore.compose(number)
   }
 }
 
-// Returns none once the program is over.
+// Returns none after the last scene, the last night of the last tour, or an encore.
 pub fn Billing.next(self) -> Billing? {
-  if self is :scene(index) and index + 1 < scenes.size { :scene(index + 1) } else { none }
+  match self {
+    :scene(index) if index + 1 < scenes.size => :scene(index + 1)
+    :night(tour, night) if night < nights_per_tour => :night(tour, night + 1)
+    :night(tour, _) => :night(try Tour.all.get(Int(tour) + 1), 1)
+    else => none
+  }
 }
 
 // The page picks from the first encores, whose numbers are short enough to tell a friend.

@@ -43,7 +43,7 @@ pub view CurtainCall() {
         <button on.click={show.start_over()}>"Sing it again"</button>
         if evening.now_playing.next() is some(next) {
           <button class="primary" autofocus={@is_just_won} on.click={evening.go_to(next)}>
-            "Next scene"
+            if next is :night(_, _) { "Next night" } else { "Next scene" }
           </button>
         } else {
           <button

@@ -4,6 +4,7 @@ import ./billing { Billing, encore_draws }
 import ./career
 import ./scenes { scenes }
 import ./show
+import ./tour { Tour }
 
 pub var now_playing = Billing.scene(0)
 
@@ -21,7 +22,8 @@ task follow_address {
 
 fn requested() -> Billing? {
   if router.query("encore") is some(number) { return Billing.parse_encore(number) }
-  Billing.parse_scene(try router.query("scene"))
+  if router.query("scene") is some(number) { return Billing.parse_scene(number) }
+  Billing.parse_night(try Tour.parse(try router.query("tour")), try router.query("night"))
 }
 
 fn first_uncleared() -> Billing {
@@ -31,6 +33,7 @@ fn first_uncleared() -> Billing {
 fn address(billing: Billing) -> Href {
   match billing {
     :scene(index) => "?scene={index + 1}"
+    :night(tour, night) => "?tour={tour.number()}&night={night}"
     :encore(number) => "?encore={number}"
   }
 }

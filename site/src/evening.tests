@@ -1,5 +1,5 @@
 import test_tabs { css, open_blank_tab, open_tab, role, wait }
-import ./helpers { Silence, sing, surtitle, tags }
+import ./helpers { Silence, make_par, sing, surtitle, tags }
 import ./solver { shortest_aria }
 import ./speakers { Cue, Speakers }
 
@@ -140,4 +140,73 @@ test "a new encore is the one that's drawn, unless that one is already on" {
   tab.click("Program")
   tab.click("Encore: a new tower every time")
   expect tab.is_visible("Encore") and (tab.address() != drawn) == is_already_on
+}
+
+test "a night's address opens its tower, under the tour's name and the night's number" {
+  tab = open_tab("/?tour=2&night=1")
+  expect tab.is_visible("The Capitals, Night 1") and tab.is_visible("0 breaths · par 4")
+  expect tags(tab) == "G5 E5 C5 G5 C6 G5 A5 B5 C5 G5 C6 E5"
+  sing(tab, "C5 B5 E5 G5")
+  expect tab.is_visible("Bravissima!")
+}
+
+test "each of the 150 addresses opens its own night" {
+  set_time_limit(2m)
+  (number, tour, title) = each(
+    (1, Tour.provinces, "The Provinces"),
+    (2, Tour.capitals, "The Capitals"),
+    (3, Tour.world, "The World"),
+  )
+  tab = open_tab("/")
+  for night in 1..=50 {
+    tab.visit("/?tour={number}&night={night}")
+    expect tab.is_visible("{title}, Night {night}")
+    expect tags(tab)
+      == tour.scene(night).tower.glasses.map(glass => glass.pitch().label()).join(" ")
+  }
+}
+
+test "a bad tour or night is treated like any bad address" {
+  query = each(
+    "tour=0",
+    "tour=4",
+    "tour=1&night=0",
+    "tour=1&night=51",
+    "tour=1&night=x",
+    "tour=2&night=",
+    "tour=4&night=1",
+    "tour=-9223372036854775808&night=1",
+    "night=3",
+    "scene=19&tour=2&night=1",
+  )
+  tab = open_tab("/?{query}")
+  expect tab.address() == "/?scene=1" and tab.is_visible("Act I, Scene 1")
+}
+
+test "an address with a scene or an encore ignores its tour" {
+  expect open_tab("/?scene=3&tour=2").is_visible("Act I, Scene 3")
+  tab = open_tab("/?tour=2&night=1&encore=7")
+  sing(tab, "C5 E5 F5 A5 C6")
+  expect tab.is_visible("No. 7") and tab.is_visible("Bravissima!")
+}
+
+test "a night leads to the next, and night 50 to the next tour" {
+  (tour, night, next) = each(
+    (Tour.provinces, 1, "/?tour=1&night=2"),
+    (Tour.provinces, 49, "/?tour=1&night=50"),
+    (Tour.provinces, 50, "/?tour=2&night=1"),
+    (Tour.capitals, 50, "/?tour=3&night=1"),
+  )
+  tab = open_tab("/?tour={tour.number()}&night={night}")
+  make_par(tab, tour, night)
+  expect tab.is_focused("Next night")
+  tab.click("Next night")
+  expect tab.address() == next and tab.is_disabled("Undo")
+}
+
+test "the last night of all leads to an encore" {
+  tab = open_tab("/?tour=3&night=50")
+  make_par(tab, :world, 50)
+  tab.click("Encore!")
+  expect tab.address().starts_with("/?encore=") and tab.is_visible("Encore")
 }

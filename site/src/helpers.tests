@@ -2,7 +2,9 @@
 import test_tabs { BrowserTab, css, wait }
 import ./glass { Place }
 import ./layout { move_to }
+import ./solver { shortest_aria }
 import ./speakers { Cue, Speakers }
+import ./tour { Night, Tour }
 
 // The real synthesizer needs Chromium, so most tests use this in its place.
 pub data Silence {}
@@ -27,4 +29,9 @@ pub fn sing(tab: BrowserTab, notes: Str) {
     tab.click("Sing {note}")
     wait(10s)
   }
+}
+
+// Sings the shortest way to clear a night, from its start.
+pub fn make_par(tab: BrowserTab, tour: Tour, night: Night) {
+  for note in shortest_aria(tour.scene(night).tower) else [] { sing(tab, note.label()) }
 }

@@ -12,6 +12,14 @@ pub table Tour | title: Str      | par: Int {
   world        | "The World"     | 5
 }
 
+// Addresses count the tours from 1.
+pub fn Tour.number(self) -> Int { Int(self) + 1 }
+
+pub fn Tour.parse(text: Str) -> Tour? {
+  number = try text.to_int()
+  Tour.all.first_where(tour => tour.number() == number)
+}
+
 // The program in composer/ found these towers. Players have shared them and saved roses for them,
 // so they mustn't change.
 const provinces: Str = embed "nights/provinces.txt"
