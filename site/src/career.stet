@@ -4,7 +4,7 @@ import storage
 import ./performance { Performance }
 import ./scenes { Scene, scenes }
 
-// The keys are the scenes' titles.
+// The keys are the titles of the scenes and the nights.
 data Career { fewest_breaths: Map<Text, u16> = Map() }
 Career is Json
 
@@ -33,15 +33,17 @@ var wins = Career {}
 
 pub live total_roses = scenes.sum(scene => roses(scene))
 
-// Returns 0 for a scene that hasn't been cleared.
+// Returns 0 for a scene or a night that hasn't been won.
 pub fn roses(scene: Scene) -> Int {
   breaths = @saved.value.fewest_breaths.get(scene.title) else return 0
   scene.roses_for(breaths)
 }
 
 // Saves the result if it's a win. Encores aren't kept, since there's no end to them.
-pub fn record(title: Text, performance: Performance) {
-  if not performance.is_won() or not scenes.any(scene => scene.title == title) { return }
+pub fn record(scene: Scene, performance: Performance) {
+  title = scene.title
+  is_kept = scene.is_on_tour or scenes.any(other => other.title == title)
+  if not performance.is_won() or not is_kept { return }
   breaths = u16(performance.aria.size)
   @wins.keep_best(title, breaths)
   @saved.change(it => it.keep_best(title, breaths))

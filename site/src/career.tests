@@ -1,6 +1,7 @@
 import test_tabs { BrowserTab, css, open_blank_tab, open_tab, wait }
-import ./helpers { Silence, sing, tags }
+import ./helpers { Silence, make_par, sing, tags }
 import ./speakers { Speakers }
+import ./tour { Tour }
 
 with Speakers = Silence {}
 
@@ -27,6 +28,12 @@ const saved_at_par: List<(Text, Int)> = [
   ("Bring Down the House", 6),
 ]
 
+// The same for every night of a tour.
+fn tour_at_par(number: Int) -> List<(Text, Int)> {
+  (name, par) = [("The Provinces", 3), ("The Capitals", 4), ("The World", 5)][number - 1]
+  List.filled_by(50, i => ("{name}, Night {i + 1}", par))
+}
+
 // This is written by hand, so that it doesn't follow a change to the format.
 fn save_of(results: [(Text, Int)]) -> Text {
   entries = results.map(((title, breaths)) => "\"{title}\":{breaths}")
@@ -42,6 +49,13 @@ fn return_with(results: [(Text, Int)]) -> BrowserTab {
 
 test "no two scenes share a title, and so their roses" {
   expect Set.of(scenes.map(scene => scene.title)).size == scenes.size
+}
+
+test "each night has its own key in a save, which is no scene's" {
+  nights = Tour.all.flat_map(tour => List.filled_by(50, i => tour.scene(i + 1)))
+  expect nights.map(night => (night.title, night.par))
+    == tour_at_par(1) + tour_at_par(2) + tour_at_par(3)
+  expect Set.of((scenes + nights).map(scene => scene.title)).size == 168
 }
 
 test "a player who saved every rose still has them" with test_tabs {
@@ -157,4 +171,84 @@ test "an open tab doesn't bring back a deleted save, or replace one that it can'
   replacement: Text? = if each(true, false) { "a later format" } else { none }
   tab.store(:local, "career", replacement)
   expect tab.stored(:local, "career") == replacement
+}
+
+test "a night's best result is saved beside the scenes', and its tour goes on from the next"
+    with test_tabs {
+  tab = return_with([("Duet", 4)])
+  tab.visit("/?tour=1&night=1")
+  for (aria, best) in [("F5 B5 G5 B5", 4), ("F5 G5 B5", 3), ("F5 B5 G5 B5", 3)] {
+    sing(tab, aria)
+    expect tab.stored(:local, "career") == save_of([("Duet", 4), ("The Provinces, Night 1", best)])
+    tab.click("Sing it again")
+  }
+
+  tab.visit("/?tour=1")
+  expect tab.address() == "/?tour=1&night=2"
+}
+
+test "a night's win survives another tab's saving over it at the same moment" with test_tabs {
+  tab = open_tab("/?tour=2&night=9")
+  make_par(tab, :capitals, 9)
+  tab.store(:local, "career", save_of([("The World, Night 9", 6)]))
+  expect tab.stored(:local, "career")
+    == save_of([("The World, Night 9", 6), ("The Capitals, Night 9", 4)])
+}
+
+test "a night that's left in the middle of its last breath earns nothing, there or elsewhere"
+    with test_tabs {
+  tab = open_tab("/?tour=1&night=1")
+  sing(tab, "F5 G5")
+  tab.click("Sing B5")
+  tab.click("Program")
+  tab.click("Encore: a new tower every time")
+  wait(10s)
+  expect tab.stored(:local, "career") is none
+}
+
+test "a tour's address goes to its first night that isn't won, or to night 1" with test_tabs {
+  nights = tour_at_par(2)
+  (won, night) = each(
+    (tour_at_par(1), 1),
+    (nights[..16].list() + nights[17..].list(), 17),
+    (nights[..49].list(), 50),
+    (nights, 1),
+  )
+  tab = return_with(won)
+  tab.visit("/?tour=2")
+  expect tab.address() == "/?tour=2&night={night}" and tab.is_visible("The Capitals, Night {night}")
+  tab.back()
+  expect tab.address() == "/?scene=1"
+}
+
+test "once the scenes are won, the bare address or a bad one takes the tours in order"
+    with test_tabs {
+  all = saved_at_par + tour_at_par(1) + tour_at_par(2) + tour_at_par(3)
+  (won, address) = each(
+    (all[..17].list() + all[18..].list(), "/?scene=18"),
+    (saved_at_par, "/?tour=1&night=1"),
+    (all[..20].list() + all[21..100].list(), "/?tour=1&night=3"),
+    (all[..68].list(), "/?tour=2&night=1"),
+    (all[..167].list(), "/?tour=3&night=50"),
+    (all, "/?scene=1"),
+  )
+  tab = return_with(won)
+  expect tab.address() == address
+  tab.visit("/?tour=3&night=51")
+  expect tab.address() == address
+}
+
+test "scene 18 gives three roses for all its hints, and leads to the first tour" with test_tabs {
+  (won, night) = each((0, 1), (2, 3), (50, 1))
+  tab = return_with(tour_at_par(1)[..won])
+  tab.visit("/?scene=18")
+  for note in "B5 D5 C5 G5 B5 D5".words() {
+    tab.click("Hint")
+    sing(tab, note)
+  }
+
+  expect tab.name_of(css(".review .roses")) == "3 of 3 roses"
+  expect (tab.stored(:local, "career") else "").contains(`"Bring Down the House":6`)
+  tab.click("Go on tour")
+  expect tab.address() == "/?tour=1&night={night}"
 }

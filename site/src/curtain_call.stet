@@ -1,4 +1,5 @@
 // What the audience makes of a cleared tower.
+import ./billing { Billing }
 import ./evening
 import ./roses { Rose, Roses }
 import ./show
@@ -7,6 +8,13 @@ table acclaim(roses: Int) -> Str {
   3    => "Bravissima!"
   2    => "Brava!"
   else => "Polite applause"
+}
+
+table onward_label(billing: Billing, has_next: Bool) -> Str {
+  :scene(_) | true => "Next scene"
+  :scene(_) | false => "Go on tour"
+  :night(_, _) | true => "Next night"
+  _ | _ => "Encore!"
 }
 
 pub view CurtainCall() {
@@ -41,19 +49,9 @@ pub view CurtainCall() {
       </p>
       <div class="row">
         <button on.click={show.start_over()}>"Sing it again"</button>
-        if evening.now_playing.next() is some(next) {
-          <button class="primary" autofocus={@is_just_won} on.click={evening.go_to(next)}>
-            if next is :night(_, _) { "Next night" } else { "Next scene" }
-          </button>
-        } else {
-          <button
-            class="primary"
-            autofocus={@is_just_won}
-            on.click={evening.go_to(evening.any_encore())}
-          >
-            "Encore!"
-          </button>
-        }
+        <button class="primary" autofocus={@is_just_won} on.click={evening.go_on()}>
+          {onward_label(evening.now_playing, evening.now_playing.next() is not none)}
+        </button>
       </div>
     </div>
   </div>

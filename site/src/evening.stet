@@ -4,7 +4,7 @@ import ./billing { Billing, encore_draws }
 import ./career
 import ./scenes { scenes }
 import ./show
-import ./tour { Tour }
+import ./tour { Tour, nights_per_tour }
 
 pub var now_playing = Billing.scene(0)
 
@@ -12,7 +12,7 @@ task follow_address {
   restart on router.url
 
   billing = requested() else {
-    router.replace(address(first_uncleared()))
+    router.replace(address(whole_tour().map(tour => next_on_tour(tour)) else first_uncleared()))
     return
   }
 
@@ -26,9 +26,30 @@ fn requested() -> Billing? {
   Billing.parse_night(try Tour.parse(try router.query("tour")), try router.query("night"))
 }
 
-fn first_uncleared() -> Billing {
-  :scene(scenes.find_where(scene => career.roses(scene) == 0) else 0)
+// The tour in an address such as "?tour=2", which names no tower.
+fn whole_tour() -> Tour? {
+  if ["encore", "scene", "night"].any(name => router.query(name) is not none) { return none }
+  Tour.parse(try router.query("tour"))
 }
+
+fn first_uncleared() -> Billing {
+  if scenes.find_where(scene => career.roses(scene) == 0) is some(index) { return :scene(index) }
+  for tour in Tour.all {
+    if first_uncleared_night(tour) is some(night) { return night }
+  }
+
+  :scene(0)
+}
+
+fn first_uncleared_night(tour: Tour) -> Billing? {
+  for night in 1..=nights_per_tour {
+    if career.roses(tour.scene(night)) == 0 { return :night(tour, night) }
+  }
+
+  none
+}
+
+fn next_on_tour(tour: Tour) -> Billing { first_uncleared_night(tour) else :night(tour, 1) }
 
 fn address(billing: Billing) -> Href {
   match billing {
@@ -40,6 +61,15 @@ fn address(billing: Billing) -> Href {
 
 pub fn go_to(billing: Billing) {
   if billing != @now_playing { router.push(address(billing)) }
+}
+
+// Goes where a curtain call leads.
+pub fn go_on() {
+  go_to(match (@now_playing.next(), @now_playing) {
+    (some(next), _) => next
+    (none, :scene(_)) => next_on_tour(:provinces)
+    else => any_encore()
+  })
 }
 
 pub fn any_encore() -> Billing { @now_playing.drawn_encore(Random.below(encore_draws)) }

@@ -143,7 +143,8 @@ test "a new encore is the one that's drawn, unless that one is already on" {
 }
 
 test "a night's address opens its tower, under the tour's name and the night's number" {
-  tab = open_tab("/?tour=2&night=1")
+  tab = open_tab(each("/?tour=2&night=1", "/?tour=2"))
+  expect tab.address() == "/?tour=2&night=1"
   expect tab.is_visible("The Capitals, Night 1") and tab.is_visible("0 breaths · par 4")
   expect tags(tab) == "G5 E5 C5 G5 C6 G5 A5 B5 C5 G5 C6 E5"
   sing(tab, "C5 B5 E5 G5")
@@ -178,6 +179,8 @@ test "a bad tour or night is treated like any bad address" {
     "tour=-9223372036854775808&night=1",
     "night=3",
     "scene=19&tour=2&night=1",
+    "scene=19&tour=2",
+    "encore=x&tour=2",
   )
   tab = open_tab("/?{query}")
   expect tab.address() == "/?scene=1" and tab.is_visible("Act I, Scene 1")

@@ -4,7 +4,7 @@ import ./tower { Tower }
 
 // `par` is the fewest breaths that clear the tower. Players' results are saved by `title`, so a
 // scene that's renamed has to go on finding them under the old one (career.tests).
-pub data Scene { title: Text, advice: Text, par: Int, tower: Tower }
+pub data Scene { title: Text, advice: Text, par: Int, tower: Tower, is_on_tour: Bool = false }
 
 pub const scenes: List<Scene> = [
   Scene {

@@ -118,7 +118,7 @@ action hold(note: Note) {
     // A win is saved as its last glass bursts, since the player may leave before the drink lands.
     var landed = @performance
     landed.sustain()
-    career.record(@scene.title, landed)
+    career.record(@scene, landed)
 
     await sleep(pour_time)
     @performance = landed

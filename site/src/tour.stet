@@ -35,11 +35,13 @@ fn split_nights(file: Str) -> List<Text> {
     .map(night => Text(night.cut('\n').1 else panic("a night has no sketch")))
 }
 
+// A night's results are saved by its title, as a scene's are, so it has to keep it (career.tests).
 pub fn Tour.scene(self, night: Night) -> Scene {
   Scene {
     title: "{@title}, Night {night}",
     advice: "Just one sequence of breaths makes par.",
     par: @par,
     tower: sketch(pictures[Int(self)][night - 1]),
+    is_on_tour: true,
   }
 }
