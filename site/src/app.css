@@ -20,7 +20,9 @@ footer {
   padding: 0.6rem 0.75rem 0.9rem;
 }
 
-.moves { display: flex; justify-content: center; gap: 0.4rem; }
+.moves { display: grid; grid-template-columns: repeat(3, auto); justify-content: center; gap: 0.15rem 0.4rem; }
+/* The price takes its width from the buttons, so that they stay put when its words change. */
+.moves small { grid-column: 1 / -1; contain: inline-size; color: var(--faded); font-size: 0.75rem; line-height: 1.2; text-align: center; white-space: nowrap; }
 .moves button { flex-direction: column; gap: 0.2rem; min-width: 4.5rem; height: auto; padding: 0.6rem 0.5rem; }
 .moves button:not(.primary) { background: #ffffff17; }
 .moves button:not(.primary):enabled:hover { background: #ffffff2b; }

@@ -71,8 +71,21 @@ view Moves() {
     <button disabled={not show.has_sung} on.click={show.start_over()}>
       <Icon name={icons.rotate_ccw}/>"Start over"
     </button>
-    <button disabled={not show.performance.can_sing()} on.click={show.ask_for_hint()}>
+    <button
+      disabled={not show.performance.can_sing()}
+      aria-describedby={if show.scene.is_on_tour { "price" } else { none }}
+      on.click={show.ask_for_hint()}
+    >
       <Icon name={icons.lightbulb}/>"Hint"
     </button>
+    if show.scene.is_on_tour {
+      <small id="price">
+        if show.has_heard_hint {
+          "Hint taken: two roses at most"
+        } else {
+          "A hint costs the third rose"
+        }
+      </small>
+    }
   </div>
 }

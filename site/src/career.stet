@@ -26,6 +26,26 @@ fn Career.keep_best(edit self, title: Str, breaths: u16) {
   @fewest_breaths[title] = min(breaths, @fewest_breaths.get(title) else breaths)
 }
 
+// Returns 0 for a scene or a night that hasn't been won.
+fn Career.roses(self, scene: Scene) -> Int {
+  breaths = @fewest_breaths.get(scene.title) else return 0
+  scene.roses_for(breaths)
+}
+
+fn Career.keep_win(edit self, scene: Scene, win: Performance) {
+  claim @roses(scene) == max(old @roses(scene), scene.roses_for(scene.breaths_counted(win)))
+
+  // A win after a hint never earns a night's third rose.
+  claim if scene.is_on_tour and win.is_prompted and old @roses(scene) < 3 { @roses(scene) < 3 }
+
+  // No other tower gains or loses a rose.
+  claim every other: Scene {
+    other.title == scene.title or @roses(other) == old @roses(other)
+  }
+
+  @keep_best(scene.title, u16(scene.breaths_counted(win)))
+}
+
 live saved = storage.slot("career", Career {}, on.outside_change: restore_wins())
 
 // This tab's own results, since it was loaded.
@@ -33,20 +53,14 @@ var wins = Career {}
 
 pub live total_roses = scenes.sum(scene => roses(scene))
 
-// Returns 0 for a scene or a night that hasn't been won.
-pub fn roses(scene: Scene) -> Int {
-  breaths = @saved.value.fewest_breaths.get(scene.title) else return 0
-  scene.roses_for(breaths)
-}
+pub fn roses(scene: Scene) -> Int { @saved.value.roses(scene) }
 
 // Saves the result if it's a win. Encores aren't kept, since there's no end to them.
 pub fn record(scene: Scene, performance: Performance) {
-  title = scene.title
-  is_kept = scene.is_on_tour or scenes.any(other => other.title == title)
+  is_kept = scene.is_on_tour or scenes.any(other => other.title == scene.title)
   if not performance.is_won() or not is_kept { return }
-  breaths = u16(performance.aria.size)
-  @wins.keep_best(title, breaths)
-  @saved.change(it => it.keep_best(title, breaths))
+  @wins.keep_win(scene, performance)
+  @saved.change(it => it.keep_win(scene, performance))
 }
 
 // Browsers don't lock this storage, so a tab that saves at the same moment can erase a win from

@@ -11,15 +11,15 @@ table acclaim(roses: Int) -> Str {
 }
 
 table onward_label(billing: Billing, has_next: Bool) -> Str {
-  :scene(_) | true => "Next scene"
-  :scene(_) | false => "Go on tour"
-  :night(_, _) | true => "Next night"
-  _ | _ => "Encore!"
+  :scene(_)    | true  => "Next scene"
+  :scene(_)    | false => "Go on tour"
+  :night(_, _) | true  => "Next night"
+  _            | _     => "Encore!"
 }
 
 pub view CurtainCall() {
   live breaths = show.performance.aria.size
-  live earned = show.scene.roses_for(@breaths)
+  live earned = show.scene.roses_for(show.scene.breaths_counted(show.performance))
 
   // A win that Undo brings back has no wave. It mustn't take the focus, or the next press that's
   // meant for Undo would leave the tower.
@@ -41,7 +41,9 @@ pub view CurtainCall() {
       <Roses count={@earned}/>
       <h2>{acclaim(@earned)}</h2>
       <p>
-        if @breaths == show.scene.par {
+        if @earned < show.scene.roses_for(@breaths) {
+          "The hint cost you the third rose. Reload to try for it."
+        } else if @breaths == show.scene.par {
           "Nobody could do it in fewer breaths."
         } else {
           "It can be done in {show.scene.par.with_noun("breath", "breaths")}."

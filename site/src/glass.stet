@@ -25,7 +25,8 @@ pub fn Glass.pitch(self) -> Note {
   Note.all[Int(@shape.empty_pitch) - @measures]
 }
 
-// Nothing can bring such a glass back into her range. That's no harm to his, which has to stay whole.
+// Nothing can bring such a glass back into her range. That's no harm to his, which has to stay
+// whole.
 pub fn Glass.is_drowned(self) -> Bool {
   claim result == (not @is_conductors and @pitch() == :b4)
 

@@ -45,6 +45,10 @@ view Rules() {
     <li>
       <b>"Tap a glass"</b> " to hear its pitch, and to see where that note would spill first."
     </li>
+    <li>
+      <b>"On tour, a hint costs the third rose,"</b>
+      " until you open that night afresh. Anywhere else, it’s free."
+    </li>
   </ul>
 }
 

@@ -9,12 +9,13 @@ pub type Outcome = unfinished | cleared | disgraced | drowned
 pub data Breath { note: Note, shattered: Int = 0 }
 
 // `held` is the breath that she's singing now, and `aria` has those that are over. `served` is how
-// much drink there was to begin with.
+// much drink there was to begin with. `is_prompted` says that she sang some of it after a hint.
 pub type Performance {
   pub readonly tower: Tower,
   pub readonly served: Int,
   pub readonly aria: List<Breath> = [],
   pub readonly held: Breath? = none,
+  pub readonly is_prompted: Bool = false,
 }
   // Every measure is in a glass or on the floor.
   claim @tower.all_drink() == @served
@@ -22,11 +23,20 @@ pub type Performance {
   claim if @held is some(breath) { @tower.rings_at(breath.note) }
   // No method can make up for lost drink by changing what was served.
   claim every method { @served == old @served }
+  // Nor can one forget a hint.
+  claim every method { @is_prompted or not old @is_prompted }
 
 pub fn Performance.new(tower: Tower) -> Performance {
   claim result.tower == tower and result.aria.is_empty() and result.held is none
+  claim not result.is_prompted
 
   Performance { tower, served: tower.in_glasses() + tower.floor }
+}
+
+pub fn Performance.mark_prompted(edit self) {
+  claim @is_prompted and identical(@tower, old @tower) and @aria == old @aria and @held == old @held
+
+  @is_prompted = true
 }
 
 pub fn Performance.outcome(self) -> Outcome {

@@ -1,4 +1,5 @@
 // The program: three acts of six towers each.
+import ./performance { Performance }
 import ./sketch { sketch }
 import ./tower { Tower }
 
@@ -220,4 +221,14 @@ pub fn Scene.roses_for(self, breaths: Int) -> Int {
   claim result == if breaths <= @par { 3 } else if breaths == @par + 1 { 2 } else { 1 }
 
   (3 - (breaths - @par)).clamp(1, 3)
+}
+
+// The breaths that a win is judged and saved by. On tour, one after a hint counts as over par.
+pub fn Scene.breaths_counted(self, win: Performance) -> Int {
+  // The hint costs the third rose and nothing more, and it's free unless she's on tour.
+  spec unaided = @roses_for(win.aria.size)
+  claim @roses_for(result)
+    == if @is_on_tour and win.is_prompted { min(unaided, 2) } else { unaided }
+
+  if @is_on_tour and win.is_prompted { max(win.aria.size, @par + 1) } else { win.aria.size }
 }

@@ -21,6 +21,10 @@ pub var performance = Performance(scenes[0].tower)
 // The positions before each breath and each Start over on this tower, however many there have been.
 var history = undo.History<Performance>.new(max_steps: Size.largest())
 
+// Whether Hint has answered since this tower was opened. Undo and Start over leave this alone. Each
+// breath copies it into the performance, so a win that Undo brings back is judged as it was then.
+pub var has_heard_hint = false
+
 // The latest wave, for drawing its shards and streams. It takes effect only when the drink lands,
 // so the tags and the puzzle change at the same moment.
 pub var wave: Wave? = none
@@ -71,6 +75,10 @@ tested claim every glass in @performance.tower.glasses {
 // The drink that's accounted for is this scene's, through Undo and changes of scene too.
 tested claim @performance.served == @scene.tower.in_glasses()
 
+// Whatever she sings after a hint is marked, and nothing is marked without one.
+tested claim if @held_note is not none { @performance.is_prompted == @has_heard_hint }
+tested claim @has_heard_hint or not @performance.is_prompted
+
 // Neither Undo nor Start over leaves her stranded in the middle of a breath.
 tested claim hold.running == (@held_note is not none)
 
@@ -88,7 +96,9 @@ pub fn tap(place: Place) {
 pub fn chime(glass: Glass) { Speakers.play(:chime(glass.pitch().hertz)) }
 
 pub fn ask_for_hint() {
-  if @performance.can_sing() { @remark = :hint(solver.hint(@scene.tower, @performance)) }
+  if not @performance.can_sing() { return }
+  @remark = :hint(solver.hint(@scene.tower, @performance))
+  @has_heard_hint = true
 }
 
 pub fn sing(note: Note) {
@@ -100,6 +110,7 @@ pub fn sing(note: Note) {
   before = @performance
   if @performance.begin(note) {
     @history.record(before)
+    if @has_heard_hint { @performance.mark_prompted() }
     hold(note)
   } else {
     warm_up(note)
@@ -172,4 +183,5 @@ pub fn open(take next: Scene) {
   @scene = next
   @performance = Performance(@scene.tower)
   @history.clear()
+  @has_heard_hint = false
 }

@@ -39,7 +39,7 @@ fn split_nights(file: Str) -> List<Text> {
 pub fn Tour.scene(self, night: Night) -> Scene {
   Scene {
     title: "{@title}, Night {night}",
-    advice: "Just one sequence of breaths makes par.",
+    advice: "Three roses are for solving it yourself. After a hint, a win earns two at most.",
     par: @par,
     tower: sketch(pictures[Int(self)][night - 1]),
     is_on_tour: true,

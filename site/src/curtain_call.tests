@@ -1,0 +1,150 @@
+import test_tabs { BrowserTab, css, open_tab, wait }
+import ./helpers { Silence, sing, surtitle }
+import ./speakers { Speakers }
+
+with test_tabs, Speakers = Silence {}
+
+const price = "A hint costs the third rose"
+const paid = "Hint taken: two roses at most"
+const cost = "The hint cost you the third rose. Reload to try for it."
+
+fn shown(tab: BrowserTab) -> Text { tab.name_of(css(".review .roses")) }
+
+// What's saved for the only tower that has been won.
+fn kept(tab: BrowserTab) -> Text {
+  (tab.stored(:local, "career") else "").cut_last(':').1 else ""
+}
+
+test "a night tells the price of a hint all along, and a scene or an encore has none" {
+  tab = open_tab("/?tour=1&night=2")
+  expect surtitle(tab).contains("After a hint, a win earns two at most.") and tab.is_visible(price)
+  expect tab.attribute("Hint", "aria-describedby") == tab.attribute(css(".moves small"), "id")
+  sing(tab, "A5")
+  expect tab.is_visible(price)
+  tab.press("h")
+  expect tab.is_visible(paid) and not tab.is_visible(price)
+  tab.visit(each("/?scene=2", "/?encore=7"))
+  expect tab.count(css(".moves small")) == 0
+}
+
+test "a hint costs the third rose through Start over, until a reload" {
+  tab = open_tab("/?tour=1&night=2")
+  tab.click("Hint")
+  sing(tab, "A5")
+  tab.click("Start over")
+  sing(tab, "A5 E5 B5")
+  expect shown(tab) == "2 of 3 roses" and tab.is_visible(cost) and kept(tab) == "4}}"
+  expect surtitle(tab) == "The tower is cleared in 3 breaths!"
+
+  tab.reload()
+  sing(tab, "A5 E5 B5")
+  expect shown(tab) == "3 of 3 roses" and not tab.is_visible(cost) and kept(tab) == "3}}"
+
+  tab.reload()
+  tab.click("Hint")
+  sing(tab, "A5 E5 B5")
+  expect shown(tab) == "2 of 3 roses" and tab.is_visible(cost) and kept(tab) == "3}}"
+}
+
+test "a win that Undo brings back has the roses that it earned then" {
+  tab = open_tab("/?tour=1&night=3")
+  sing(tab, "C5 F5 D5")
+  for button in ["Sing it again", "Hint", "Undo"] { tab.click(button) }
+  expect shown(tab) == "3 of 3 roses" and not tab.is_visible(cost)
+  tab.click("Undo")
+  sing(tab, "D5")
+  expect shown(tab) == "2 of 3 roses" and kept(tab) == "3}}"
+  for button in ["Sing it again", "Undo"] { tab.click(button) }
+  expect shown(tab) == "2 of 3 roses" and tab.is_visible(cost)
+}
+
+test "a hint takes nothing from a win that's over par, and isn't blamed" {
+  tab = open_tab("/?tour=1&night=2")
+  tab.click("Hint")
+  sing(tab, "A5 F5 E5 B5")
+  expect shown(tab) == "2 of 3 roses" and kept(tab) == "4}}"
+  expect tab.texts(css(".review p")) == ["It can be done in 3 breaths."]
+}
+
+test "being told of a dead end is a hint too" {
+  tab = open_tab("/?tour=1&night=2")
+  sing(tab, "E5")
+  tab.click("Hint")
+  expect surtitle(tab).contains("There’s no way from here.")
+  tab.click("Undo")
+  sing(tab, "A5 E5 B5")
+  expect shown(tab) == "2 of 3 roses"
+}
+
+test "H costs nothing while it's dead, in the middle of a breath or after a win" {
+  tab = open_tab("/?tour=1&night=2")
+  tab.click("Sing A5")
+  tab.press("h")
+  wait(10s)
+  sing(tab, "E5 B5")
+  for key in ["h", "u"] { tab.press(key) }
+  sing(tab, "B5")
+  expect shown(tab) == "3 of 3 roses"
+}
+
+test "a hint follows nobody to the next night, or back to this one" {
+  tab = open_tab("/?tour=1&night=2")
+  tab.click("Hint")
+  sing(tab, "A5 E5 B5")
+  tab.click("Next night")
+  sing(tab, "C5 F5 D5")
+  expect shown(tab) == "3 of 3 roses"
+  for button in ["Sing it again", "Hint"] { tab.click(button) }
+  tab.back()
+  sing(tab, "A5 E5 B5")
+  expect shown(tab) == "3 of 3 roses"
+}
+
+type Move = sing_on | finish | hint | undo | start_over | reload
+type Moves = List<Move> where it.size <= 12
+
+// In the model, a position is how much of the aria has been sung, and the roses shown for it.
+test "a night's roses agree with a plain model, in drawn sessions" (moves: Moves) {
+  set_time_limit(5m)
+  aria = ["A5", "E5", "B5"]
+  tab = open_tab("/?tour=1&night=2")
+  var sung = 0, roses = 0, best = 0, has_asked = false, earlier = List<(Int, Int)>()
+  for move in moves {
+    match move {
+      :sing_on | :finish => while sung < 3 {
+        sing(tab, aria[sung])
+        earlier.push((sung, roses))
+        sung += 1
+        if sung == 3 {
+          roses = if has_asked { 2 } else { 3 }
+        }
+
+        if move == :sing_on { break }
+      }
+      :hint => {
+        tab.press("h")
+        has_asked = has_asked or sung < 3
+      }
+      :undo => {
+        tab.press("u")
+        (sung, roses) = earlier.pop() else (sung, roses)
+      }
+      :start_over => {
+        tab.press("r")
+        if sung > 0 { earlier.push((sung, roses)) }
+        (sung, roses) = (0, 0)
+      }
+      :reload => {
+        tab.reload()
+        (sung, roses, has_asked) = (0, 0, false)
+        earlier.clear()
+      }
+    }
+
+    best = max(best, roses)
+    expect tab.is_visible("Sing it again") == (sung == 3)
+    if sung == 3 { expect shown(tab) == "{roses} of 3 roses" }
+    expect tab.is_visible(cost) == (roses == 2) and tab.is_visible(paid) == has_asked
+    expect kept(tab) == ["", "", "4}}", "3}}"][best]
+  }
+}
