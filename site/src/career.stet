@@ -3,6 +3,7 @@ import json { Json }
 import storage
 import ./performance { Performance }
 import ./scenes { Scene, scenes }
+import ./tour { Tour, nights_per_tour }
 
 // The keys are the titles of the scenes and the nights.
 data Career { fewest_breaths: Map<Text, u16> = Map() }
@@ -54,6 +55,10 @@ var wins = Career {}
 pub live total_roses = scenes.sum(scene => roses(scene))
 
 pub fn roses(scene: Scene) -> Int { @saved.value.roses(scene) }
+
+pub fn tour_roses(tour: Tour) -> Int {
+  List.filled_by(nights_per_tour, i => roses(tour.scene(i + 1))).sum()
+}
 
 // Saves the result if it's a win. Encores aren't kept, since there's no end to them.
 pub fn record(scene: Scene, performance: Performance) {

@@ -61,6 +61,7 @@ test "each night has its own key in a save, which is no scene's" {
 test "a player who saved every rose still has them" with test_tabs {
   tab = return_with(saved_at_par)
   tab.click("Program")
+  tab.click("The Scenes 54 of 54 roses")
   expect tab.is_visible("You have 54 of 54 roses.")
 }
 
@@ -251,4 +252,31 @@ test "scene 18 gives three roses for all its hints, and leads to the first tour"
   expect (tab.stored(:local, "career") else "").contains(`"Bring Down the House":6`)
   tab.click("Go on tour")
   expect tab.address() == "/?tour=1&night={night}"
+}
+
+test "an old save keeps its roses while two tabs win nights at once" with test_tabs {
+  first = return_with(saved_at_par)
+  second = open_tab("/?tour=3&night=1")
+  first.click("Program")
+  expect first.texts(css(".part small"))
+    == ["54 of 54 roses", "0 of 150 roses", "0 of 150 roses", "0 of 150 roses"]
+  first.click("Close")
+
+  sing(first, "F5 G5")
+  sing(second, "B5 D5 C5 F5")
+  first.click("Sing B5")
+  sing(second, "A5")
+  for tab in [first, second] {
+    tab.reload()
+    tab.click("Program")
+    expect tab.texts(css(".part small"))
+      == ["54 of 54 roses", "3 of 150 roses", "0 of 150 roses", "3 of 150 roses"]
+  }
+}
+
+test "a player who saved every night's roses has them all, and none of the scenes'" with test_tabs {
+  tab = return_with(tour_at_par(1) + tour_at_par(2) + tour_at_par(3))
+  tab.click("Program")
+  expect tab.texts(css(".part small"))
+    == ["0 of 54 roses", "150 of 150 roses", "150 of 150 roses", "150 of 150 roses"]
 }

@@ -5,3 +5,24 @@ h3 { margin: 0 0 0.4rem; padding: 0 0.5rem 0.4rem; border-bottom: 1px solid var(
 .entry:hover { background: #ffffff14; }
 .entry[aria-current="true"] { background: #e9c26a24; color: var(--gold); }
 .title { flex: 1; text-align: start; }
+
+.parts :global([role="tablist"]) { display: grid; grid-template-columns: repeat(4, 1fr); gap: 0; }
+.parts :global([role="tab"]) { justify-content: center; height: auto; padding: 0.4rem 0; }
+.part { display: grid; justify-items: center; font: 1.05rem var(--font-heading); }
+.part small { font: 0.8rem var(--font-sans); }
+
+/* The dialog is centered, so its tabs would jump if the scenes took less room than a tour. */
+.parts :global([role="tabpanel"]) { min-height: 25rem; padding-top: 0.9rem; }
+
+.nights { display: grid; grid-template-columns: repeat(5, minmax(0, 1fr)); gap: 3px; }
+.nights .entry { justify-content: space-between; padding: 0.25rem 0.7rem; }
+.nights .entry:not(:hover, [aria-current="true"]) { background: #ffffff08; }
+
+@media (max-width: 860px) {
+  .nights .entry { flex-direction: column; justify-content: center; gap: 0; min-height: 2.75rem; padding: 0.2rem 0; }
+  .nights :global(.roses) { font-size: 0.75rem; }
+}
+
+@media (max-width: 560px) {
+  .parts :global([role="tablist"]) { grid-template-columns: repeat(2, 1fr); }
+}

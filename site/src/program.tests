@@ -1,0 +1,97 @@
+import test_tabs { BrowserTab, css, open_tab, role }
+import ./helpers { Silence, sing }
+import ./speakers { Speakers }
+
+with test_tabs, Speakers = Silence {}
+
+fn choose_tab(tab: BrowserTab, number: Int) { tab.click(css("[role=tab]:nth-child({number})")) }
+
+test "a night's roses count for that night and its tour, and for nothing else" {
+  tab = open_tab("/?tour=1&night=1")
+  sing(tab, "F5 G5 B5")
+  tab.click("Next night")
+  tab.click("Hint")
+  sing(tab, "A5 E5 B5")
+  tab.reload()
+  tab.click("Program")
+  expect tab.texts(role(:tab)) == [
+    "The Scenes 0 of 54 roses",
+    "The Provinces 5 of 150 roses",
+    "The Capitals 0 of 150 roses",
+    "The World 0 of 150 roses",
+  ]
+
+  for (night, roses) in [(1, 3), (2, 2), (3, 0)] {
+    expect tab.is_visible(role(:button, "Night {night}, {roses} of 3 roses"))
+    expect tab.count(css("#night-{night} .missed")) == 3 - roses
+  }
+
+  choose_tab(tab, 3)
+  expect tab.count(css(".nights .missed")) == 150
+}
+
+test "the Program opens at the part that's on, and marks only its tower" {
+  (address, part, current) = each(
+    ("/?scene=2", "The Scenes 0 of 54 roses", "2 First Things First"),
+    ("/?encore=7", "The Scenes 0 of 54 roses", ""),
+    ("/?tour=3&night=17", "The World 0 of 150 roses", "Night 17"),
+  )
+  tab = open_tab(address)
+  tab.click("Program")
+  expect tab.texts(css("[aria-selected='true']")) == [part]
+  expect tab.texts(css("[aria-current='true']")).join(", ") == current
+  choose_tab(tab, 2)
+  expect tab.count(css("[aria-current='true']")) == 0 and tab.count(css(".entry")) == 50
+}
+
+test "any night can be opened, with nothing won" {
+  (tour, night) = each((1, 50), (2, 17), (3, 1))
+  tab = open_tab("/")
+  tab.click("Program")
+  choose_tab(tab, tour + 1)
+  tab.click("Night {night}, 0 of 3 roses")
+  expect tab.address() == "/?tour={tour}&night={night}" and not tab.is_visible(role(:dialog))
+}
+
+test "a night can be reached by the keys, and a tour is one stop for Tab" {
+  tab = open_tab("/?tour=1&night=12")
+  tab.press_in("Program", "enter")
+  for key in ["tab", "tab", "tab"] { tab.press(key) }
+  expect tab.is_focused(css("#night-12"))
+  tab.press("tab")
+  expect tab.is_focused("Encore: a new tower every time")
+
+  for key in ["shift+tab", "shift+tab", "shift+tab", "right", "tab", "tab"] { tab.press(key) }
+  for (key, night) in [
+    ("left", 1),
+    ("up", 1),
+    ("end", 50),
+    ("right", 50),
+    ("up", 45),
+    ("left", 44),
+    ("home", 1),
+    ("down", 6),
+    ("right", 7),
+  ] {
+    tab.press(key)
+    expect tab.is_focused(css("#night-{night}")) and tab.count(css(".entry[tabindex='0']")) == 1
+  }
+
+  tab.press("enter")
+  expect tab.address() == "/?tour=2&night=7"
+}
+
+test "on a phone, every tour's total shows at once, and every night is large enough to press" {
+  set_time_limit(2m)
+  (width, height) = each((320, 568), (600, 280))
+  tab = open_tab("/?tour=1&night=1")
+  tab.resize(width, height)
+  tab.click("Program")
+  sheet = tab.bounding_box(role(:dialog))
+  expect not tab.overflows_horizontally(role(:dialog))
+  for box in tab.bounding_boxes(role(:tab)) { expect box.y + box.height <= sheet.y + sheet.height }
+  for box in tab.bounding_boxes(css("[role=tab], .entry")) {
+    expect box.width >= 44.0 and box.height >= 44.0
+    expect sheet.x <= box.x and box.x + box.width <= sheet.x + sheet.width
+  }
+}
