@@ -34,6 +34,7 @@ footer {
   h2 small { font-size: 0.75rem; }
   nav { grid-area: 1 / 2 / 3; }
   footer { grid-template-columns: 1fr auto; column-gap: 0.25rem; padding: 0.5rem; }
+  footer:has(#price) { row-gap: 0.5rem; padding-bottom: 0.15rem; }
   footer :global(.keyboard) { grid-area: 1 / 1 / 2 / 3; }
   .moves button { min-width: 3.25rem; padding: 0.4rem; font-size: 0.8rem; }
 }

@@ -26,7 +26,10 @@ view Page() {
   <main class="dark" on.keydown={commands.press(event)}>
     <header>
       <h1>"The Soprano " <em>"and the"</em> " Glasses"</h1>
-      <h2><small>{evening.now_playing.heading()}</small><span>{show.scene.title}</span></h2>
+      <h2>
+        <small class.wide-only={show.scene.is_on_tour}>{evening.now_playing.heading()}</small>
+        <span>{show.scene.title}</span>
+      </h2>
       <Menu/>
     </header>
     <Stage/>

@@ -6,8 +6,12 @@ import ./speakers { Speakers }
 with test_tabs, Speakers = Silence {}
 
 // Phones both ways up, less the browser's own bars, and then a tablet and a laptop.
+fn each_screen() -> (Int, Int) {
+  each((320, 568), (600, 280), (844, 340), (720, 1000), (1280, 800))
+}
+
 fn open_on_each_screen() -> BrowserTab {
-  (width, height) = each((320, 568), (600, 280), (844, 340), (720, 1000), (1280, 800))
+  (width, height) = each_screen()
   tab = open_tab("/")
   tab.resize(width, height)
   tab
@@ -32,22 +36,52 @@ test "nothing covers a glass, in any scene or on any screen" {
   expect_glasses_uncovered(tab)
 }
 
+test "a night fits the screen with the price of a hint, and nothing moves when that's paid" {
+  set_time_limit(5m)
+  (width, height) = each_screen()
+  tab = open_tab("/")
+  tab.resize(width, height)
+
+  // These are the longest title, the tallest and widest outlines, and one that's wide at the top.
+  for night in ["tour=1&night=50", "tour=3&night=50", "tour=3&night=48"] {
+    tab.visit("/?{night}")
+    expect_glasses_uncovered(tab)
+    before = tab.bounding_boxes(css(".tower, .moves button"))
+    for _ in ["before the hint", "after it"] {
+      price = tab.bounding_box(css("#price"))
+      expect not tab.overflows_horizontally(css("#price"))
+      expect price.y + price.height <= F64(height)
+      tab.click("Hint")
+    }
+
+    expect tab.bounding_boxes(css(".tower, .moves button")) == before
+  }
+}
+
+fn expect_curtain_call_fits(tab: BrowserTab, onward: Str) {
+  (stage, review) = (tab.bounding_box(css(".stage")), tab.bounding_box(css(".review")))
+  expect stage.x <= review.x and review.x + review.width <= stage.x + stage.width
+  expect review.y + review.height <= stage.y + stage.height
+  expect not review.overlaps(tab.bounding_box(css(".surtitle")))
+  for button in ["Sing it again", onward] {
+    box = tab.bounding_box(button)
+    for part in [0.1, 0.5, 0.9] { tab.point_at(button, box.width / 2.0, box.height * part) }
+  }
+}
+
 test "every curtain call fits the stage, and its buttons can be pressed from top to bottom" {
   set_time_limit(5m)
   tab = open_on_each_screen()
   for aria in ["E5", "A5 E5", "F5 G5 E5"] {
     sing(tab, aria)
-    (stage, review) = (tab.bounding_box(css(".stage")), tab.bounding_box(css(".review")))
-    expect stage.x <= review.x and review.x + review.width <= stage.x + stage.width
-    expect review.y + review.height <= stage.y + stage.height
-    expect not review.overlaps(tab.bounding_box(css(".surtitle")))
-    for button in ["Sing it again", "Next scene"] {
-      box = tab.bounding_box(button)
-      for part in [0.1, 0.5, 0.9] { tab.point_at(button, box.width / 2.0, box.height * part) }
-    }
-
+    expect_curtain_call_fits(tab, "Next scene")
     tab.click("Sing it again")
   }
+
+  tab.visit("/?tour=1&night=2")
+  tab.click("Hint")
+  sing(tab, "A5 E5 B5")
+  expect_curtain_call_fits(tab, "Next night")
 }
 
 // Taps a glass while there's news, and checks that both can be read and nothing is in the way.
