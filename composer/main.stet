@@ -5,7 +5,8 @@ import random
 import /site/src/glass { Glass, Place, Shape }
 import /site/src/note { Note, vocal_range }
 import /site/src/performance { Performance }
-import /site/src/tower { Tower }
+import /site/src/sketch { sketch }
+import /site/src/tower { Tower, is_in_shelf_order }
 
 const night_count = 50
 const revisions = 20_000
@@ -20,7 +21,8 @@ table Plan  | par: Int | outlines: Str {
 }
 
 // A tower, and the notes that are meant to clear it.
-data Draft { glasses: List<Glass>, aria: List<Note> }
+type Draft { glasses: List<Glass>, aria: List<Note> }
+  claim is_in_shelf_order(@glasses)
 
 fn any_glass(place: Place, is_conductors: Bool, edit rng: random.Rng) -> Glass {
   shape = Shape.all[rng.below(Shape.all.size)]
@@ -33,12 +35,9 @@ fn any_note(edit rng: random.Rng) -> Note { vocal_range[rng.below(vocal_range.si
 fn first_draft(outline: Str, par: Int, edit rng: random.Rng) -> Draft {
   widths = outline.bytes.map(digit => Int(digit - '0'))
   widest = widths.max() else 0
-  var glasses = List<Glass>()
-  for row, width in widths {
-    for i in 0..width {
-      glasses.push(any_glass(Place { row, column: widest - width + 2 * i }, false, edit rng))
-    }
-  }
+  shelves = widths.map(width => "  ".repeat(widest - width) + "g0  ".repeat(width))
+  var glasses = sketch(shelves.join("\n")).glasses
+  for at in 0..glasses.size { glasses[at] = any_glass(glasses[at].place, false, edit rng) }
 
   // His glass is never on the top shelf, where no drink could reach it.
   glasses[rng.between(widths[0], glasses.size - 1)].is_conductors = true

@@ -1,4 +1,3 @@
-import /site/src/sketch { sketch }
 import /site/src/solver { shortest_aria }
 
 test "a composed tower has its outline and its par, and reads back from its picture" {
