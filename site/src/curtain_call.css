@@ -16,7 +16,7 @@
 
 .review :global(.roses) { font-size: 2.1rem; }
 h2 { margin: 0; color: var(--gold); font-size: 2.3rem; font-style: italic; }
-p { margin: 0 0 0.5rem; }
+p { max-width: 17rem; margin: 0 0 0.5rem; text-align: center; text-wrap: balance; }
 
 .thrown { position: absolute; font-size: clamp(1.1rem, 2.4vw, 2rem); rotate: var(--turn); animation: fall 1.1s ease-in both; }
 
