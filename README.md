@@ -30,7 +30,7 @@ and Hint (H) are free, except that a hint has a price on tour.
 - Pitches are compared once a spill has settled, so a glass that's filled past the note survives.
 - Breaking the conductor's glass ends the attempt. So does filling another goblet to B4, below her range.
 - Par earns three roses, one breath more earns two, and any other win earns one. The browser keeps
-  each scene's and night's best result, and the sound switch. A win is saved as its last glass bursts.
+  the sound switch, and each scene's and night's best. A win is saved as its last glass bursts.
 - Encores' roses are shown, but aren't kept.
 - A reload or a change of address starts the tower afresh, with nothing to undo.
 - At a dead end, Hint gives the fewest breaths to undo before the tower can be cleared, even over par.
@@ -123,8 +123,13 @@ nothing panics.
   just when his is gone, or another has sunk to B4. She can't start a breath after either.
   A cleared tower is a win only once the breath has ended (`Performance.is_won`).
 - Par earns three roses, one breath more earns two, and any other win earns one (`Scene.roses_for`).
-- Adding a result to a career keeps that scene's best, and leaves the results of the others as they
-  were (`Career.keep_best`).
+- On tour, a win that's marked as sung after a hint loses its third rose and no other, and elsewhere
+  it loses none (`Scene.breaths_counted`). Saving it never gives that night a third rose
+  (`Career.keep_win`), and no later breath removes the mark (`Performance`). That the page marks the
+  right performances is only tested.
+- Adding a result to a career keeps the best under that title, and leaves the results and the roses
+  under every other as they were (`Career.keep_best`, `Career.keep_win`). That no two towers share a
+  title is only tested.
 - A new encore never has the number of the one that's on (`Billing.drawn_encore`).
 
 The compiler also checks that only `career.record`, `career.restore_wins` and the sound switch write to
@@ -145,9 +150,15 @@ and then shows, plays and saves their answers, is only tested.
   and a sung note each have to sound as they did before.
 - **Encores' addresses.** encore.tests pins encores 0 to 50, the highest one and the five towers that
   they start from, and a page test reads `?encore=7`.
+- **The nights.** tour.tests tries every sequence of up to par breaths on each of the 150, and counts
+  the waves of the one that wins. It also checks their sizes, outlines and mirror images, and pins
+  every tower. A page test opens each address. How fast a night opens was only measured by hand.
+- **The price of a hint.** curtain_call.tests compares the roses that are shown and saved with a plain
+  model, in drawn sessions of singing, Hint, Undo, Start over and reloads on one night.
 - **Saved roses.** career.tests loads a save that's written out by hand, for each of the eighteen
-  scenes, checks when a win is saved, and has other tabs save over it. Browsers don't lock this
-  storage, so of two wins within a few milliseconds, one is still lost if its tab closes just then.
+  scenes and every night, checks when a win is saved, and has other tabs save over it. Browsers don't
+  lock this storage, so of two wins within a few milliseconds, one is still lost if its tab closes
+  just then.
 - **How long a tap's sentence stays.** surtitles.tests taps a drawn glass at a drawn moment of a
   breath, and compares the sentence with that glass from then on. It also taps beside each kind of news.
 - **Undo and Start over.** show.tests compares the glasses, the floor, the staff and the saved roses
@@ -155,14 +166,17 @@ and then shows, plays and saves their answers, is only tested.
 - That nothing covers a glass as a scene opens, or the curtain call's buttons, and that the longest
   news and taps fit above the tower together, on five sizes of screen (stage.tests). Another device's
   fonts may wrap differently. The curtain call itself may stand in front of the conductor's glass.
+  Three nights are tried in the same way, with the price of a hint, and the Program on two phones.
 - That the note being sung is the one that breaks glasses, that a named pitch never goes stale, that
   only a bursting glass is missing from the stage, that the tally is this scene's, that a breath is
-  never left hanging, and that a lost attempt says why. These are the tested claims in show.stet and
-  surtitles.stet, which are checked after each event in the page tests.
+  never left hanging, that just the breaths after a hint are marked, and that a lost attempt says why.
+  These are the tested claims in show.stet and surtitles.stet, which are checked after each event in
+  the page tests.
 - The tables: each shape's capacity and empty pitch, and each note's name and frequency. Also that
   each scene has just one conductor's glass.
 - That par is the fewest breaths, and that hints are right. The solver is compared with trying every
-  aria on small towers, and a page test plays all eighteen scenes.
+  aria on small towers, and a page test plays all eighteen scenes. The count of breaths to undo is
+  checked at every dead end in Act I.
 - Everything else that the page shows, and addresses.
 
 The recordings are rendered offline, on a clock that the script controls. So nothing checks a real
@@ -178,14 +192,18 @@ A glass's level is kept between empty and full by a `where`, which is a guard wh
 It's in site/src, where a view's styles are in the .css file of the same name. test/ has the script
 that listens to the page, which is JavaScript because a page test can't hear Web Audio.
 
+The nights are sketches in site/src/nights. The program in composer/ found them, and isn't part of the
+page: `stet run composer/main.stet -- world` prints that tour again.
+
 | Part | Files |
 |-|-|
 | The rules | note, glass, tower, performance |
-| The puzzles | scenes, sketch, solver, encore, billing |
+| The puzzles | scenes, sketch, solver, tour, encore, billing |
 | The state | show (the game), evening (the address), career (saved results), commands (keys) |
 | The sound | speakers (the port), synthesizer, hall |
 | The stage | stage, stand, layout, glassware, spills, soprano, conductor, surtitles, curtain_call, roses |
 | The rest of the page | app, keyboard, score, program, help |
 
-It uses Stet's look, icons, dialog, shortcuts, tooltips and undo. It leaves out toasts, since the
-surtitle over the stage carries every message, and tabs, since the program shows all three acts at once.
+It uses Stet's look, icons, dialog, shortcuts, tabs, tooltips and undo. It leaves out toasts, since the
+surtitle over the stage carries every message. A tour's nights use neither data_table, since they're
+buttons with no columns to sort or filter, nor list_keys, which moves along just one axis.
