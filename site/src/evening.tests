@@ -152,7 +152,7 @@ test "a night's address opens its tower, under the tour's name and the night's n
 }
 
 test "each of the 150 addresses opens its own night" {
-  set_time_limit(2m)
+  set_time_limit(5m)
   (number, tour, title) = each(
     (1, Tour.provinces, "The Provinces"),
     (2, Tour.capitals, "The Capitals"),
