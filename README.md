@@ -32,7 +32,6 @@ and Hint (H) are free, except that a hint has a price on tour.
 - Par earns three roses, one breath more earns two, and any other win earns one. The browser keeps
   the sound switch, and each scene's and night's best. A win is saved as its last glass bursts.
 - Encores' roses are shown, but aren't kept.
-- A reload or a change of address starts the tower afresh, with nothing to undo.
 - At a dead end, Hint gives the fewest breaths to undo before the tower can be cleared, even over par.
 - The preview marks a goblet that would fill to B4 with a warning sign and "Too low", unless it's the
   conductor's.
@@ -46,6 +45,23 @@ Start over, R and "Sing it again" are one step that Undo takes back, even after 
 further Undos go on back through that attempt. A breath that she's in the middle of is dropped, so Undo
 returns to just before it. If it was her first, it's only dropped. With nothing sung, Start over is
 disabled, and R adds no step: it only ends a warm-up, a hint or a tap's sentence. Undo has no limit.
+
+The Program opens with the current scene or night in view. On a phone that's held sideways, the
+surtitle is in the panel beside the stage, which leaves the height to the tower.
+
+## After a reload
+
+A reload brings back the attempt that was under way, even a lost one. So does loading any address of
+the same tower in that tab. Nothing is replayed or sounded, and the surtitle gives the news of the last
+breath. Undo goes back through that attempt to the opening tower, and earlier attempts are gone.
+
+- A breath that she was in the middle of is dropped. If it had already saved a win, the roses stay.
+- A tower that stands won, or has nothing sung, opens afresh. So does one whose place the browser
+  wouldn't keep, or kept in a form that can't be used.
+- An attempt that comes back brings the price of a hint with it, if Hint had answered on that tower.
+- Each tab has its own place, and a new tab starts afresh. A browser's "Duplicate tab" copies the place
+  along with the tab's history, and the two go their own ways from there.
+- Going to another tower drops the attempt, even if you return by Back.
 
 ## On tour
 
@@ -72,8 +88,9 @@ running, and none taller or wider than scene 18.
 - Once Hint has answered on a night, even to say that there's no way, a later win there earns two
   roses at most. The opening advice says so, and so does a line under Hint for as long as the night is
   on. The curtain call says when that cost a rose, which it does only to a win at par.
-- Undo and Start over don't lift the price, but a reload or a change of address does. Choosing the
-  night that's already on only closes the Program, as it does for a scene.
+- Undo and Start over don't lift the price, and nor does a reload that brings back an attempt. It's
+  lifted when the night opens afresh: after another tower, or by a reload while it's won or has nothing
+  sung. Choosing the night that's already on only closes the Program, as it does for a scene.
 - A win that Undo brings back shows the roses that it earned then.
 
 ## What a change mustn't break
@@ -84,6 +101,8 @@ Besides the rules in SPEC.md and above:
 - **While an attempt is lost, the page says why,** even if she's still holding the note.
 - **Undo returns exactly to a position that the player was in on this tower,** with every measure
   where it was, and takes away no saved roses.
+- **A reload gives exactly a position that the player was in on this tower, in this tab,** or else the
+  opening tower. Every breath that led to the position still counts.
 - **A tap's sentence and the news cover no glass or button,** and the tower doesn't move for them.
 - **With the sound off, the page is silent.** What's already playing fades within a tenth of a
   second, in every tab. Turning it on brings back a note that she's holding.
@@ -97,7 +116,8 @@ Besides the rules in SPEC.md and above:
   of breaths under the title of its scene or night. So a scene or a tour that's renamed has to go on
   finding its old results, and a par can't be changed. If another tab saves over a win, the tab that
   won it saves it again.
-- **A win after a hint never earns a night's third rose.** At par, it's saved as one breath over.
+- **A win after a hint never earns a night's third rose,** even with a reload in the middle of the
+  attempt. At par, it's saved as one breath over.
 
 ## What's proved
 
