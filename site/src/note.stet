@@ -1,4 +1,5 @@
 // The notes that a glass can ring at, from the lowest to the highest.
+import json { Json }
 
 // A note's name and its frequency share a row, so what's shown and what's heard come from one
 // place.
@@ -14,6 +15,8 @@ pub table Note | letter: Str | octave: Int | hertz: F64 {
   c6           | "C"         | 6           | 1046.5
   d6           | "D"         | 6           | 1174.66
 }
+
+pub Note is Json
 
 // The soprano has one octave, which leaves a note out of her reach at each end.
 pub const vocal_range: List<Note> = [:c5, :d5, :e5, :f5, :g5, :a5, :b5, :c6]

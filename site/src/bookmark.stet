@@ -1,0 +1,63 @@
+// What it takes to find a player's place again.
+import json { Json }
+import ./note { Note }
+import ./performance { Performance }
+import ./scenes { Scene }
+
+// `title` is that of the scene, the night or the encore, and `notes` are the breaths that are over.
+pub data Bookmark { title: Text, notes: List<Note>, has_heard_hint: Bool }
+pub Bookmark is Json
+
+pub fn Bookmark.new(scene: Scene, performance: Performance, has_heard_hint: Bool) -> Bookmark {
+  // Every breath that's over is kept, and one that she's in the middle of isn't.
+  claim result.notes == performance.aria.map(breath => breath.note)
+  claim result.title == scene.title and result.has_heard_hint == has_heard_hint
+
+  notes = performance.aria.map(breath => breath.note)
+  Bookmark { title: scene.title, notes, has_heard_hint }
+}
+
+// An attempt that's under way. `earlier` has the position before each of its breaths.
+pub data Attempt { earlier: List<Performance>, now: Performance, has_heard_hint: Bool }
+
+// The position after these notes, or none if one of them couldn't have been a breath.
+spec fn position_after(scene: Scene, notes: [Note]) -> Performance? {
+  note = notes.last() else return Performance(scene.tower)
+  var position = try position_after(scene, notes[..notes.size - 1])
+  if position.sing(note) { position } else { none }
+}
+
+// Returns none if the tower should open afresh. Positions are sung again rather than kept, so that
+// no bookmark can give one that the rules don't lead to.
+pub fn Bookmark.resume(self, scene: Scene) -> Attempt? {
+  // An attempt comes back just when it's this tower's, and is begun, possible and not yet won.
+  claim (result is not none)
+    == (@title == scene.title
+      and @notes.size > 0
+      and position_after(scene, @notes) is some(position)
+      and not position.is_won())
+
+  // It stands where its notes led, and has each position on the way there.
+  claim if result is some(attempt) {
+    position_after(scene, @notes) == attempt.now
+      and attempt.earlier.size == @notes.size
+      and every i, before in attempt.earlier { position_after(scene, @notes[..i]) == before }
+  }
+
+  // A reload never gives a breath for free, leaves her in the middle of one, or forgets a hint.
+  claim if result is some(attempt) {
+    attempt.now.aria.size == @notes.size
+      and attempt.now.held is none
+      and attempt.has_heard_hint == @has_heard_hint
+  }
+
+  if @title != scene.title or @notes.is_empty() { return none }
+  var earlier = List<Performance>(), now = Performance(scene.tower)
+  for note in @notes {
+    earlier.push(now)
+    if not now.sing(note) { return none }
+  }
+
+  if now.is_won() { return none }
+  Attempt { earlier, now, has_heard_hint: @has_heard_hint }
+}
