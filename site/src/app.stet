@@ -1,6 +1,7 @@
 // A puzzle in which a soprano shatters a tower of glasses, in as few breaths as she can.
 import icons { Icon }
 import widgets/tooltips
+import ./bookmark
 import ./career
 import ./commands
 import ./evening
@@ -15,8 +16,8 @@ import ./synthesizer { Synthesizer }
 
 with Speakers = Synthesizer {}
 
-// Nothing but a win and the sound switch can change what's saved.
-claim never uses Storage.set except [career.record, career.restore_wins, synthesizer.toggle]
+// Nothing but a win, the sound switch and the tab's bookmark can change what's saved.
+claim never uses Storage.set except [career.record, career.restore_wins, synthesizer.toggle, bookmark.save]
 
 type Booklet = program | help
 

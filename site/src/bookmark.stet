@@ -61,3 +61,20 @@ pub fn Bookmark.resume(self, scene: Scene) -> Attempt? {
   if now.is_won() { return none }
   Attempt { earlier, now, has_heard_hint: @has_heard_hint }
 }
+
+const storage_key = "bookmark"
+
+// Returns none if this tab has no bookmark that can be read.
+pub fn load() -> Bookmark? {
+  json.try_decode<Bookmark>(try Storage.get(:session, storage_key))
+}
+
+pub fn save(bookmark: Bookmark) {
+  // It stays in this tab, away from the roses.
+  claim before Storage.set(area, _, _) { area == :session }
+
+  if Storage.set(:session, storage_key, json.encode(bookmark)) { return }
+
+  // The one before mustn't stand in for it, or a reload would take back a breath or a hint.
+  _ = Storage.set(:session, storage_key, none)
+}

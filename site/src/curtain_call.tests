@@ -27,7 +27,7 @@ test "a night tells the price of a hint all along, and a scene or an encore has 
   expect tab.count(css(".moves small")) == 0
 }
 
-test "a hint costs the third rose through Start over, until a reload" {
+test "a hint costs the third rose through Start over, until the won night is reloaded" {
   tab = open_tab("/?tour=1&night=2")
   tab.click("Hint")
   sing(tab, "A5")
@@ -44,6 +44,35 @@ test "a hint costs the third rose through Start over, until a reload" {
   tab.click("Hint")
   sing(tab, "A5 E5 B5")
   expect shown(tab) == "2 of 3 roses" and tab.is_visible(cost) and kept(tab) == "3}}"
+}
+
+test "a hint's price comes back with the attempt, whenever the hint was heard" {
+  (before, after) = each(("", "A5 E5"), ("A5", "E5"), ("A5 E5", ""))
+  tab = open_tab("/?tour=1&night=2")
+  sing(tab, before)
+  tab.click("Hint")
+  sing(tab, after)
+  tab.reload()
+  tab.reload()
+  expect tab.is_visible(paid) and tab.count(css(".hinted")) == 0
+  if each(false, true) {
+    for key in ["u", "u"] { tab.press(key) }
+    sing(tab, "A5 E5")
+  }
+
+  sing(tab, "B5")
+  expect shown(tab) == "2 of 3 roses" and tab.is_visible(cost) and kept(tab) == "4}}"
+}
+
+test "a reload with nothing sung lifts the price" {
+  tab = open_tab("/?tour=1&night=2")
+  tab.click("Hint")
+  sing(tab, each("", "A5"))
+  tab.press("r")
+  tab.reload()
+  expect tab.is_visible(price)
+  sing(tab, "A5 E5 B5")
+  expect shown(tab) == "3 of 3 roses"
 }
 
 test "a win that Undo brings back has the roses that it earned then" {
@@ -136,8 +165,8 @@ test "a night's roses agree with a plain model, in drawn sessions" (moves: Moves
       }
       :reload => {
         tab.reload()
-        (sung, roses, has_asked) = (0, 0, false)
-        earlier.clear()
+        if sung is 0 | 3 { (sung, roses, has_asked) = (0, 0, false) }
+        earlier = List.filled_by(sung, before => (before, 0))
       }
     }
 

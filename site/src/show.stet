@@ -1,5 +1,6 @@
 // The state of the game, and the moves that change it.
 import extra/undo
+import ./bookmark { Bookmark }
 import ./career
 import ./glass { Glass, Place }
 import ./note { Note, vocal_range }
@@ -21,8 +22,9 @@ pub var performance = Performance(scenes[0].tower)
 // The positions before each breath and each Start over on this tower, however many there have been.
 var history = undo.History<Performance>.new(max_steps: Size.largest())
 
-// Whether Hint has answered since this tower was opened. Undo and Start over leave this alone. Each
-// breath copies it into the performance, so a win that Undo brings back is judged as it was then.
+// Whether Hint has answered since this tower was opened afresh. Undo and Start over leave this
+// alone. Each breath copies it into the performance, so a win that Undo brings back is judged as it
+// was then.
 pub var has_heard_hint = false
 
 // The latest wave, for drawing its shards and streams. It takes effect only when the drink lands,
@@ -99,6 +101,7 @@ pub fn ask_for_hint() {
   if not @performance.can_sing() { return }
   @remark = :hint(solver.hint(@scene.tower, @performance))
   @has_heard_hint = true
+  keep_place()
 }
 
 pub fn sing(note: Note) {
@@ -135,6 +138,7 @@ action hold(note: Note) {
     @performance = landed
   }
 
+  keep_place()
   rest()
   match @performance.outcome() {
     :unfinished => {}
@@ -168,6 +172,7 @@ pub fn take_back() {
   if not @can_undo { return }
   hush()
   @history.undo(edit @performance)
+  keep_place()
 }
 
 pub fn start_over() {
@@ -176,12 +181,27 @@ pub fn start_over() {
   hush()
   if @has_sung { @history.record(@performance) }
   @performance = Performance(@scene.tower)
+  keep_place()
 }
 
+// Brings back the attempt that this tab has under way there, if any, and drops one on another
+// tower.
 pub fn open(take next: Scene) {
   hush()
   @scene = next
   @performance = Performance(@scene.tower)
   @history.clear()
   @has_heard_hint = false
+  if bookmark.load()?.resume(@scene) is some(attempt) {
+    for before in attempt.earlier { @history.record(before) }
+    @performance = attempt.now
+    @has_heard_hint = attempt.has_heard_hint
+  }
+
+  keep_place()
+}
+
+// A phone may give no warning before it discards the page, so this follows every change.
+fn keep_place() {
+  bookmark.save(Bookmark(@scene, @performance, @has_heard_hint))
 }

@@ -1,13 +1,8 @@
-import test_tabs { BrowserTab, css, open_tab, role, wait }
-import ./helpers { Silence, surtitle, tags, tally }
+import test_tabs { css, open_tab, role, wait }
+import ./helpers { Silence, position, surtitle, tags, tally }
 import ./speakers { Cue, Speakers }
 
 with test_tabs, Speakers = Silence {}
-
-// The glasses, the floor, the staff and the surtitle.
-fn position(tab: BrowserTab) -> List<Text> {
-  [tags(tab), tally(tab), tab.name_of(css(".score svg")), surtitle(tab)]
-}
 
 test "Undo brings back four good breaths after R is pressed twice" {
   tab = open_tab("/?scene=18")
@@ -96,15 +91,7 @@ test "Undo never goes back to another tower" {
   expect position(tab) == opening and tags(tab) == "B5 A5 C6 F5 C5 D6 E5"
 }
 
-test "a reload starts the tower afresh" {
-  tab = open_tab("/?scene=3")
-  fresh = position(tab)
-  helpers.sing(tab, "D5")
-  tab.reload()
-  expect position(tab) == fresh and tab.is_disabled("Undo")
-}
-
-type Move = undo | start_over | change_tower
+type Move = undo | start_over | change_tower | reload
 
 // Times at which a breath is sure to be going on: before its first burst, and during that pour.
 table Cut | time: Duration {
@@ -124,7 +111,7 @@ fn replay(index: Int, notes: [Note]) -> Performance {
 }
 
 // In the model, a position is the notes that led to it.
-test "Undo and Start over agree with a plain list of earlier positions" (turns: Turns) {
+test "Undo, Start over and reloads agree with a plain list of earlier positions" (turns: Turns) {
   set_time_limit(5m)
   tab = open_tab("/")
   var index = 0, notes = List<Note>(), earlier = List<List<Note>>()
@@ -161,6 +148,11 @@ test "Undo and Start over agree with a plain list of earlier positions" (turns: 
         tab.click(css(".entry", showing: scenes[index].title))
         notes = []
         earlier = []
+      }
+      some(:reload) => {
+        tab.reload()
+        if replay(index, notes).is_won() { notes = [] }
+        earlier = List.filled_by(notes.size, sung => notes[..sung].list())
       }
       none => {}
     }
