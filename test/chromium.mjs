@@ -7,7 +7,7 @@ import { createServer } from "node:http";
 import { tmpdir } from "node:os";
 import { delimiter, extname, join } from "node:path";
 
-const contentTypes = { ".html": "text/html", ".js": "text/javascript", ".css": "text/css" };
+const contentTypes = { ".html": "text/html", ".js": "text/javascript", ".css": "text/css", ".svg": "image/svg+xml" };
 
 async function serve(folder) {
   const server = createServer(async (request, response) => {

@@ -17,7 +17,12 @@ import ./synthesizer { Synthesizer }
 with Speakers = Synthesizer {}
 
 // Nothing but a win, the sound switch and the tab's bookmark can change what's saved.
-claim never uses Storage.set except [career.record, career.restore_wins, synthesizer.toggle, bookmark.save]
+claim never uses Storage.set except [
+  career.record,
+  career.restore_wins,
+  synthesizer.toggle,
+  bookmark.save,
+]
 
 type Booklet = program | help
 

@@ -26,7 +26,9 @@ pub fn surtitle(tab: BrowserTab) -> Text { tab.texts(css(".surtitle")).join("") 
 pub fn staff(tab: BrowserTab) -> Text { tab.name_of(css(".score svg")) }
 
 // The glasses, the floor, the staff and the surtitle.
-pub fn position(tab: BrowserTab) -> List<Text> { [tags(tab), tally(tab), staff(tab), surtitle(tab)] }
+pub fn position(tab: BrowserTab) -> List<Text> {
+  [tags(tab), tally(tab), staff(tab), surtitle(tab)]
+}
 
 // Sings notes such as "E5 C6", and waits for each breath to end.
 pub fn sing(tab: BrowserTab, notes: Str) {

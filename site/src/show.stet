@@ -44,6 +44,8 @@ pub live hinted_note: Note? = if @remark is some(:hint(:sing(aria))) { aria.firs
 pub live can_undo = @history.can_undo()
 pub live has_sung = not @performance.notes().is_empty()
 
+live own_bookmark = Bookmark(@scene, @performance, @has_heard_hint)
+
 pub live standing = @performance.tower.glasses.filter(glass => {
   not (@wave is some(wave) and wave.broken.has(glass))
 })
@@ -202,6 +204,13 @@ pub fn open(take next: Scene) {
 }
 
 // A phone may give no warning before it discards the page, so this follows every change.
-fn keep_place() {
-  bookmark.save(Bookmark(@scene, @performance, @has_heard_hint))
+fn keep_place() { bookmark.save(@own_bookmark) }
+
+// Back can wake this page just as it was left, though the tab has been to another tower since.
+task catch_up {
+  loop {
+    await Window.wait_for(["pagehide"])
+    await Window.wait_for(["pageshow"])
+    if bookmark.load() != @own_bookmark { open(@scene) }
+  }
 }
