@@ -18,6 +18,14 @@ const nights_per_row = 5
 pub view Program(on.close) {
   var part: Part = if evening.now_playing is :night(tour, _) { :tour(tour) } else { :scenes }
 
+  task show_current {
+    match evening.now_playing {
+      :scene(index) => Window.scroll_into_view("scene-{index + 1}")
+      :night(_, night) => Window.scroll_into_view("night-{night}")
+      :encore(_) => {}
+    }
+  }
+
   fn choose(billing: Billing) {
     evening.go_to(billing)
     on.close()
@@ -84,6 +92,7 @@ view Acts(on.choose: Billing) {
 
 view Entry(index: SceneIndex, on.choose) {
   <button
+    id="scene-{index + 1}"
     class="plain entry"
     aria-current={evening.now_playing == :scene(index)}
     on.click={on.choose()}

@@ -1,4 +1,4 @@
-import test_tabs { BrowserTab, css, open_tab, role }
+import test_tabs { BrowserTab, css, open_tab, role, wait }
 import ./helpers { Silence, sing }
 import ./speakers { Speakers }
 
@@ -93,5 +93,24 @@ test "on a phone, every tour's total shows at once, and every night is large eno
   for box in tab.bounding_boxes(css("[role=tab], .entry")) {
     expect box.width >= 44.0 and box.height >= 44.0
     expect sheet.x <= box.x and box.x + box.width <= sheet.x + sheet.width
+  }
+}
+
+test "the Program opens with the current scene or night wholly in view" {
+  set_time_limit(5m)
+  (width, height) = each((320, 568), (844, 340), (600, 280))
+  tab = open_tab("/")
+  tab.resize(width, height)
+  for tower in ["tour=3&night=40", "tour=1&night=1", "tour=2&night=50", "scene=9", "scene=18"] {
+    tab.visit("/?{tower}")
+    for _ in ["the first time", "and again"] {
+      tab.click("Program")
+      wait(1s)
+      sheet = tab.bounding_box(role(:dialog))
+      entry = tab.bounding_box(css("[aria-current='true']"))
+      expect 0.0 <= sheet.y <= entry.y
+      expect entry.y + entry.height <= sheet.y + sheet.height <= F64(height)
+      tab.press("escape")
+    }
   }
 }
