@@ -12,6 +12,9 @@ h2 { display: flex; flex-wrap: wrap; align-items: baseline; gap: 0 0.7rem; margi
 h2 small { color: var(--faded); font-size: 0.9rem; font-weight: 400; }
 nav { display: flex; justify-content: end; }
 
+main > :global(.stage), .news { grid-area: 2 / 1; }
+.news { z-index: 1; place-self: start center; padding: 0.9rem 0.5rem 0; }
+
 footer {
   display: grid;
   grid-template-columns: 1fr minmax(0, 32rem) 1fr;
@@ -39,11 +42,24 @@ footer {
   .moves button { min-width: 3.25rem; padding: 0.4rem; font-size: 0.8rem; }
 }
 
-/* On a phone that's turned sideways, the controls go beside the stage. */
+@media (max-width: 700px), (max-height: 520px) {
+  .news { padding: 0.4rem 0.25rem 0; }
+}
+
+/* On a phone that's turned sideways, the surtitle and the controls go beside the stage. */
 @media (max-height: 520px) and (min-width: 600px) {
-  main { grid-template: auto 1fr / minmax(0, 1fr) 21rem; }
-  main > :global(.stage) { grid-area: 1 / 1 / 3; }
+  main { grid-template: auto minmax(4.5rem, 1fr) auto / minmax(0, 1fr) 21rem; }
+  main > :global(.stage) { grid-area: 1 / 1 / 4; }
+  .news { grid-area: 2 / 2; align-self: center; padding: 0 0.5rem; }
+}
+
+@media (min-height: 311px) and (max-height: 520px) and (min-width: 600px) {
   header { grid-template-columns: 1fr; justify-items: center; }
   h2, nav { grid-area: auto; }
-  footer { align-content: end; }
+}
+
+/* On the lowest screens, the menu stays beside the titles, to leave room for the surtitle. */
+@media (max-height: 310px) {
+  header { padding-block: 0.2rem; }
+  header .wide-only { display: none; }
 }

@@ -12,6 +12,7 @@ import ./score { Score }
 import ./show
 import ./speakers { Speakers }
 import ./stage { Stage }
+import ./surtitles { Surtitle }
 import ./synthesizer { Synthesizer }
 
 with Speakers = Synthesizer {}
@@ -38,6 +39,7 @@ view Page() {
       </h2>
       <Menu/>
     </header>
+    <div class="news"><Surtitle/></div>
     <Stage/>
     <footer><Score/><Keyboard/><Moves/></footer>
     match @booklet {

@@ -1,8 +1,9 @@
+/* The first row is kept clear for the surtitle, which app.css lays over it. */
 .stage {
   position: relative;
   display: grid;
   grid-template:
-    "above above above" 4.5rem
+    ". . ." 4.5rem
     "left center right" minmax(0, 1fr)
     "tally tally tally" 2.75rem
     / min(25%, 42vh) min(44%, 70vh) min(25%, 42vh);
@@ -46,7 +47,6 @@
   filter: drop-shadow(0 4px 6px #000a);
 }
 
-.above { position: relative; z-index: 1; grid-area: above; place-self: start center; padding: 0.9rem 0.5rem 0; }
 .center { position: relative; grid-area: center; }
 .wing { position: relative; pointer-events: none; }
 .wing.left { grid-area: left; }
@@ -64,15 +64,23 @@
 @media (max-width: 700px), (max-height: 520px) {
   .stage {
     grid-template:
-      "above above above" 4.75rem
+      ". . ." 4.75rem
       "center center center" minmax(0, 1fr)
       "left tally right" 4rem
       / 4.5rem minmax(0, 1fr) 4.5rem;
   }
 
-  .above { padding: 0.4rem 0.25rem 0; }
   .boards { height: 5.25rem; }
   .curtain, .curtain.right { bottom: 4.5rem; width: 9%; }
   .wing :global(svg) { bottom: 0.3rem; max-height: 120%; }
   .tally { max-width: 11rem; font-size: 0.75rem; text-align: center; }
+}
+
+/* Sideways, the surtitle is beside the stage, so the tower takes its row too. */
+@media (max-height: 520px) and (min-width: 600px) {
+  .stage { grid-template-rows: 0.5rem minmax(0, 1fr) 3.25rem; }
+  .valance { height: 0.9rem; background-size: 4rem 100%; }
+  .boards { height: 4.5rem; }
+  .curtain, .curtain.right { bottom: 3.75rem; }
+  .wing :global(svg) { max-height: 100%; }
 }

@@ -4,7 +4,6 @@ import ./curtain_call { CurtainCall }
 import ./show
 import ./soprano { Soprano }
 import ./stand { Stand }
-import ./surtitles { Surtitle }
 
 live mood: Mood = match show.standing.first_where(glass => glass.is_conductors) {
   none => :aghast
@@ -19,7 +18,6 @@ pub view Stage() {
     <div class="curtain"></div>
     <div class="curtain right"></div>
     <div class="valance"></div>
-    <div class="above"><Surtitle/></div>
     <div class="wing left"><Soprano note={show.sounding} is_triumphant={show.is_won}/></div>
     <div class="center"><Stand key={show.scene.title}/></div>
     <div class="wing right"><Conductor mood={@mood}/></div>

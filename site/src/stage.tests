@@ -58,6 +58,23 @@ test "a night fits the screen with the price of a hint, and nothing moves when t
   }
 }
 
+test "sideways, the tallest towers' tags can be read, and the page needs no scrolling" {
+  set_time_limit(5m)
+  (width, height, least) = each((844, 340, 8.0), (600, 280, 6.0), (700, 311, 7.0))
+  tab = open_tab("/")
+  tab.resize(width, height)
+  for tower in ["tour=3&night=40", "scene=18"] {
+    tab.visit("/?{tower}")
+    expect_glasses_uncovered(tab)
+    expect tab.bounding_box(css("main")).height <= F64(height)
+    lines = tab.bounding_box(css(".surtitle"))
+    for button in tab.bounding_boxes(css("button")) { expect not lines.overlaps(button) }
+
+    // In the drawing, a tag is 39.5 wide with its outline, and its letter is 19.
+    for tag in tab.bounding_boxes(css(".glass .tag")) { expect tag.width / 39.5 * 19.0 >= least }
+  }
+}
+
 fn expect_curtain_call_fits(tab: BrowserTab, onward: Str) {
   (stage, review) = (tab.bounding_box(css(".stage")), tab.bounding_box(css(".review")))
   expect stage.x <= review.x and review.x + review.width <= stage.x + stage.width
@@ -92,12 +109,20 @@ fn expect_room_for_tap(tab: BrowserTab, glass: Str, news: Str) {
   expect tab.bounding_box(css(".tower")) == tower
 
   (stage, lines) = (tab.bounding_box(css(".stage")), tab.bounding_box(css(".surtitle")))
-  expect stage.x <= lines.x and lines.x + lines.width <= stage.x + stage.width
-  expect stage.y <= lines.y and lines.y + lines.height <= tower.y
+  panel = tab.bounding_box(css("footer"))
+  if panel.x > stage.x {
+    titles = tab.bounding_box(css("header"))
+    expect panel.x <= lines.x and lines.x + lines.width <= panel.x + panel.width
+    expect titles.y + titles.height <= lines.y and lines.y + lines.height <= panel.y
+  } else {
+    expect stage.x <= lines.x and lines.x + lines.width <= stage.x + stage.width
+    expect stage.y <= lines.y and lines.y + lines.height <= tower.y
+  }
+
   for part in tab.bounding_boxes(css("button, .review")) { expect not lines.overlaps(part) }
 }
 
-test "the longest news and the longest taps fit above the tower together, and don't move it" {
+test "the longest news and the longest taps fit above or beside the tower, and don't move it" {
   set_time_limit(5m)
   tab = open_on_each_screen()
   tab.visit("/?scene=3")

@@ -13,7 +13,7 @@
 
 p { margin: 0; text-wrap: inherit; }
 
-/* The news and a tap have to share the row that stage.css keeps above the tower, so that it never moves. */
+/* The news and a tap have to share the row that's kept for them, so that the tower never moves. */
 .both { padding-block: 0.3rem; font-size: 1.05rem; }
 .both .tap { color: white; }
 
