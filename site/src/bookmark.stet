@@ -1,6 +1,6 @@
 // What it takes to find a player's place again.
 import json { Json }
-import ./note { Note }
+import ./note { Note, vocal_range }
 import ./performance { Performance }
 import ./scenes { Scene }
 
@@ -20,28 +20,37 @@ pub fn Bookmark.new(scene: Scene, performance: Performance, has_heard_hint: Bool
 // An attempt that's under way. `earlier` has the position before each of its breaths.
 pub data Attempt { earlier: List<Performance>, now: Performance, has_heard_hint: Bool }
 
-// The position after these notes, or none if one of them couldn't have been a breath.
-spec fn position_after(scene: Scene, notes: [Note]) -> Performance? {
-  note = notes.last() else return Performance(scene.tower)
-  var position = try position_after(scene, notes[..notes.size - 1])
-  if position.sing(note) { position } else { none }
+fn after_breath(take before: Performance, note: Note) -> Performance? {
+  // It's none just when this note couldn't have been a breath there.
+  claim (result is not none)
+    == old (before.can_sing() and vocal_range.has(note) and before.tower.rings_at(note))
+
+  var after = before
+  if after.sing(note) { after } else { none }
+}
+
+spec fn position_after(opening: Performance, notes: [Note]) -> Performance? {
+  note = notes.last() else return opening
+  after_breath(try position_after(opening, notes[..notes.size - 1]), note)
 }
 
 // Returns none if the tower should open afresh. Positions are sung again rather than kept, so that
 // no bookmark can give one that the rules don't lead to.
 pub fn Bookmark.resume(self, scene: Scene) -> Attempt? {
+  spec opening = Performance(scene.tower)
+
   // An attempt comes back just when it's this tower's, and is begun, possible and not yet won.
   claim (result is not none)
     == (@title == scene.title
       and @notes.size > 0
-      and position_after(scene, @notes) is some(position)
+      and position_after(opening, @notes) is some(position)
       and not position.is_won())
 
   // It stands where its notes led, and has each position on the way there.
   claim if result is some(attempt) {
-    position_after(scene, @notes) == attempt.now
+    position_after(opening, @notes) == attempt.now
       and attempt.earlier.size == @notes.size
-      and every i, before in attempt.earlier { position_after(scene, @notes[..i]) == before }
+      and every i, before in attempt.earlier { position_after(opening, @notes[..i]) == before }
   }
 
   // A reload never gives a breath for free, leaves her in the middle of one, or forgets a hint.
@@ -55,7 +64,7 @@ pub fn Bookmark.resume(self, scene: Scene) -> Attempt? {
   var earlier = List<Performance>(), now = Performance(scene.tower)
   for note in @notes {
     earlier.push(now)
-    if not now.sing(note) { return none }
+    now = try after_breath(now, note)
   }
 
   if now.is_won() { return none }
