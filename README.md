@@ -10,7 +10,7 @@ tower has an address that can be shared. Every sound is synthesized by the page.
     stet run --watch      # serves it at http://127.0.0.1:8080
     stet prove            # proves the claims
     stet test             # runs the tests, a few of which need Chromium
-    stet test --scripts   # also records the page's sound, and measures it
+    stet test --scripts   # also measures the page's sound, and tries Back and refused storage
     stet release          # writes the site to site/dist
 
 It's written in Stet, whose pages are experimental. It has been tried only in Chromium.
@@ -150,10 +150,17 @@ nothing panics.
 - Adding a result to a career keeps the best under that title, and leaves the results and the roses
   under every other as they were (`Career.keep_best`, `Career.keep_win`). That no two towers share a
   title is only tested.
+- A bookmark holds the tower's title, the breaths that are over and whether Hint has answered
+  (`Bookmark.new`). It gives an attempt back just when it has this tower's title and one or more notes,
+  each of which can be sung in turn, and they don't win. That attempt stands where those notes lead,
+  with each of them counted, each earlier position and the hint (`Bookmark.resume`). That the page
+  saves one after each move, and reads the same one back, is only tested.
+- Saving a bookmark writes only to the tab's own storage, and so not to the roses (`bookmark.save`).
 - A new encore never has the number of the one that's on (`Billing.drawn_encore`).
 
-The compiler also checks that only `career.record`, `career.restore_wins` and the sound switch write to
-the browser's storage (app.stet), and that only the synthesizer and its hall use Web Audio (package.stet).
+The compiler also checks that only `career.record`, `career.restore_wins`, the sound switch and
+`bookmark.save` write to the browser's storage (app.stet), and that only the synthesizer and its hall use
+Web Audio (package.stet).
 
 The proofs stop at these functions. That the page gives them the right tower, note, title and count,
 and then shows, plays and saves their answers, is only tested.
@@ -182,11 +189,17 @@ and then shows, plays and saves their answers, is only tested.
 - **How long a tap's sentence stays.** surtitles.tests taps a drawn glass at a drawn moment of a
   breath, and compares the sentence with that glass from then on. It also taps beside each kind of news.
 - **Undo and Start over.** show.tests compares the glasses, the floor, the staff and the saved roses
-  with a plain list of earlier positions, in drawn sessions that cut breaths short and change tower.
+  with a plain list of earlier positions, in drawn sessions that cut breaths short, change tower and
+  reload.
+- **Reloads.** bookmark.tests also tries two tabs, full storage and damaged bookmarks. test/reload.mjs
+  goes Back through Chromium's cache of pages, and plays with all storage refused. No real phone was
+  made to discard the page.
 - That nothing covers a glass as a scene opens, or the curtain call's buttons, and that the longest
-  news and taps fit above the tower together, on five sizes of screen (stage.tests). Another device's
-  fonts may wrap differently. The curtain call itself may stand in front of the conductor's glass.
-  Three nights are tried in the same way, with the price of a hint, and the Program on two phones.
+  news and taps fit together above or beside the tower, on five sizes of screen (stage.tests). Another
+  device's fonts may wrap differently. The curtain call itself may stand in front of the conductor's
+  glass. Three nights are tried in the same way, with the price of a hint, and the Program on phones.
+- That the tallest towers' tags have letters of 8 pixels at 844 by 340, and 6 at 600 by 280, and that
+  the Program opens with the current scene or night in view.
 - That the note being sung is the one that breaks glasses, that a named pitch never goes stale, that
   only a bursting glass is missing from the stage, that the tally is this scene's, that a breath is
   never left hanging, that just the breaths after a hint are marked, and that a lost attempt says why.
@@ -209,8 +222,8 @@ A glass's level is kept between empty and full by a `where`, which is a guard wh
 
 ## The code
 
-It's in site/src, where a view's styles are in the .css file of the same name. test/ has the script
-that listens to the page, which is JavaScript because a page test can't hear Web Audio.
+It's in site/src, where a view's styles are in the .css file of the same name. The scripts in test/
+are JavaScript, because a page test can't hear Web Audio, use the cache behind Back or refuse storage.
 
 The nights are sketches in site/src/nights. The program in composer/ found them, and isn't part of the
 page: `stet run composer/main.stet -- world` prints that tour again.
@@ -219,11 +232,11 @@ page: `stet run composer/main.stet -- world` prints that tour again.
 |-|-|
 | The rules | note, glass, tower, performance |
 | The puzzles | scenes, sketch, solver, tour, encore, billing |
-| The state | show (the game), evening (the address), career (saved results), commands (keys) |
+| The state | show (the game), evening (the address), career (saved results), bookmark (the tab's place), commands (keys) |
 | The sound | speakers (the port), synthesizer, hall |
 | The stage | stage, stand, layout, glassware, spills, soprano, conductor, surtitles, curtain_call, roses |
 | The rest of the page | app, keyboard, score, program, help |
 
 It uses Stet's look, icons, dialog, shortcuts, tabs, tooltips and undo. It leaves out toasts, since the
-surtitle over the stage carries every message. A tour's nights use neither data_table, since they're
+surtitle carries every message. A tour's nights use neither data_table, since they're
 buttons with no columns to sort or filter, nor list_keys, which moves along just one axis.

@@ -1,4 +1,4 @@
-// The lines above the stage, which say what's happening, and what a tapped glass rings.
+// The lines above or beside the stage, which say what's happening, and what a tapped glass rings.
 import ./glassware { describe }
 import ./note { Note }
 import ./performance { Outcome, Performance }
