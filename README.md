@@ -121,49 +121,53 @@ Besides the rules in SPEC.md and above:
 
 ## What's proved
 
-These hold for every tower and every note. They're about calls that return, and it isn't proved that
-nothing panics.
+Each rule holds for every tower and every note, in the functions named after it. That the page gives
+those functions the right tower, note and result, and then shows, plays and saves their answers, is
+only tested. It isn't proved that nothing panics.
 
-- **A glass breaks only when its pitch is the held note.** Each wave of a breath removes exactly the
-  glasses at that note, and the rest stay where they stood. Nothing breaks while she's silent
-  (`Tower.wave`, `Performance.sustain`).
-- **Every measure ends up in a glass or on the floor.** The two always add up to what was served, no
-  glass that survives loses any, and none comes back from the floor (`Performance`, `Tower.wave`).
+The puzzle:
+
+- **A glass breaks only when its pitch is the held note.** Each wave removes exactly the glasses at
+  that note, and the rest stay where they stood. Nothing breaks while she's silent (`Tower.wave`,
+  `Performance.sustain`).
+- **Every measure ends up in a glass or on the floor.** The two always add up to what was served. A
+  glass that survives never gets emptier, and nothing comes back from the floor (`Performance`,
+  `Tower.wave`).
 - **Drink spills into the glasses beneath.** A burst glass spills all that it held, half to each side
   and an odd measure straight down. Each stream stops in the first surviving glass beneath it, and
   reaches the floor only if there's none. A glass keeps what lands in it up to its brim, and spills
   the rest in the same way (`Tower.wave`, `Performance.sustain`).
-- Every tower that the page makes lists its glasses from the top shelf down and from left to right,
-  with no two in one place (`Tower`). A test that builds its own has to see to that itself.
+- No two glasses stand in one place (`Tower`).
 - Each measure lowers a glass by one step, and with the same drink a larger glass rings lower (glass.stet).
-- Between breaths, she can start one on just those notes of her range that some glass rings at. It
-  keeps to that note, goes on just as long as any glass rings at it, even the conductor's, comes to
-  an end, and is counted once (performance.stet).
-- A tower is cleared just when the conductor's glass is standing, and no other is. An attempt is lost
-  just when his is gone, or another has sunk to B4. She can't start a breath after either.
-  A cleared tower is a win only once the breath has ended (`Performance.is_won`).
-- Par earns three roses, one breath more earns two, and any other win earns one (`Scene.roses_for`).
-- On tour, a win that's marked as sung after a hint loses its third rose and no other, and elsewhere
-  it loses none (`Scene.breaths_counted`). Saving it never gives that night a third rose
-  (`Career.keep_win`), and no later breath removes the mark (`Performance`). That the page marks the
-  right performances is only tested.
-- Adding a result to a career keeps the best under that title, and leaves the results and the roses
-  under every other as they were (`Career.keep_best`, `Career.keep_win`). That no two towers share a
-  title is only tested.
-- A bookmark holds the tower's title, the breaths that are over and whether Hint has answered
-  (`Bookmark.new`). It gives an attempt back just when it has this tower's title and one or more notes,
-  each of which can be sung in turn, and they don't win. That attempt stands where those notes lead,
-  with each of them counted, each earlier position and the hint (`Bookmark.resume`). That the page
-  saves one after each move, and reads the same one back, is only tested.
-- Saving a bookmark writes only to the tab's own storage, and so not to the roses (`bookmark.save`).
+- Until the attempt is won or lost, she can start a new breath on any note of her range that a glass
+  rings at, and on no other. She holds it until no glass rings at it, counting the conductor's. Every
+  breath ends, and counts once (performance.stet).
+- An attempt is won when a breath ends with only the conductor's glass standing. It's lost when his
+  glass breaks, or another sinks to B4. There's no other way to win or lose (`Performance.is_won`,
+  `Performance.outcome`).
 - A new encore never has the number of the one that's on (`Billing.drawn_encore`).
 
-The compiler also checks that only `career.record`, `career.restore_wins`, the sound switch and
-`bookmark.save` write to the browser's storage (app.stet), and that only the synthesizer and its hall use
-Web Audio (package.stet).
+Roses:
 
-The proofs stop at these functions. That the page gives them the right tower, note, title and count,
-and then shows, plays and saves their answers, is only tested.
+- Par earns three roses, one breath more earns two, and any other win earns one (`Scene.roses_for`).
+- On tour, a win that counts as hinted earns and saves two roses at most. A hint costs nothing more,
+  and is free elsewhere (`Scene.breaths_counted`, `Career.keep_win`). Which wins count as hinted,
+  through Undo, Start over and reloads, is only tested.
+- Recording a win keeps that tower's best result, and changes no other tower's (`Career.keep_best`,
+  `Career.keep_win`). Results go by title, and that no two towers share one is only tested.
+
+Reloads:
+
+- The place that a tab keeps has the tower's title, the note of every finished breath, and whether Hint
+  has answered (`Bookmark.new`). Saving it can't touch the roses (`bookmark.save`).
+- An attempt comes back only on the tower with that title, and never already won or in the middle of a
+  breath. It has as many breaths as were kept, a step of Undo for each, and any hint (`Bookmark.resume`).
+  The page sings the kept notes again to rebuild it. **That this gives back the same glasses, floor and
+  staff is only tested.**
+
+The compiler also checks that only the code for the roses, the sound switch and the tab's place writes
+to the browser's storage (app.stet), and that only the synthesizer and its hall use Web Audio
+(package.stet).
 
 ## What's only tested
 
