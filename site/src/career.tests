@@ -280,3 +280,35 @@ test "a player who saved every night's roses has them all, and none of the scene
   expect tab.texts(css(".part small"))
     == ["0 of 54 roses", "150 of 150 roses", "150 of 150 roses", "150 of 150 roses"]
 }
+
+fn choose_scene(tab: BrowserTab, title: Str) {
+  tab.click("Program")
+  tab.click(css(".entry", showing: title))
+}
+
+// The Program's totals for the scenes, and then for each tour.
+fn totals(tab: BrowserTab) -> List<Text> {
+  tab.click("Program")
+  shown = tab.texts(css(".part small"))
+  tab.click("Close")
+  shown
+}
+
+test "a tab goes on saving after a failed save and another tab's win" with test_tabs {
+  first = open_tab("/?scene=1")
+  first.set_storage_full(true)
+  sing(first, "E5")
+  first.set_storage_full(false)
+  second = open_tab("/?scene=2")
+  sing(second, "B5 D5")
+  second.close()
+
+  for (title, aria) in [("The Maestro’s Note", "D5 C6 G5"), ("Out of Reach", "C5 F5 B5")] {
+    choose_scene(first, title)
+    sing(first, aria)
+  }
+
+  expect totals(first)[0] == "12 of 54 roses"
+  first.reload()
+  expect totals(first)[0] == "12 of 54 roses"
+}

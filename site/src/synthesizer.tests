@@ -25,3 +25,12 @@ test "a player who turned the sound off on an earlier visit still has it off" wi
   tab.visit("/")
   expect tab.is_visible("Turn sound on")
 }
+
+test "a tab whose switch couldn't be saved still follows another tab's" with test_tabs {
+  (first, second) = (open_tab("/"), open_tab("/"))
+  first.set_storage_full(true)
+  for label in ["Turn sound off", "Turn sound on"] { first.click(label) }
+  first.set_storage_full(false)
+  second.click("Turn sound off")
+  expect first.is_visible("Turn sound on")
+}
