@@ -1,3 +1,4 @@
+import random
 import test_tabs { BrowserTab, css, open_blank_tab, open_tab, wait }
 import ./helpers { Silence, make_par, sing, tags }
 import ./speakers { Speakers }
@@ -281,16 +282,19 @@ test "a player who saved every night's roses has them all, and none of the scene
     == ["0 of 54 roses", "150 of 150 roses", "150 of 150 roses", "150 of 150 roses"]
 }
 
-fn choose_scene(tab: BrowserTab, title: Str) {
-  tab.click("Program")
-  tab.click(css(".entry", showing: title))
+// Selectors and keys are several times as quick as labels, which matters to the drawn sessions.
+fn open_program(tab: BrowserTab) { tab.click(css("nav [aria-label=Program]")) }
+
+fn choose_scene(tab: BrowserTab, number: Int) {
+  open_program(tab)
+  tab.click(css("#scene-{number}"))
 }
 
 // The Program's totals for the scenes, and then for each tour.
 fn totals(tab: BrowserTab) -> List<Text> {
-  tab.click("Program")
+  open_program(tab)
   shown = tab.texts(css(".part small"))
-  tab.click("Close")
+  tab.press("escape")
   shown
 }
 
@@ -303,12 +307,68 @@ test "a tab goes on saving after a failed save and another tab's win" with test_
   sing(second, "B5 D5")
   second.close()
 
-  for (title, aria) in [("The Maestro’s Note", "D5 C6 G5"), ("Out of Reach", "C5 F5 B5")] {
-    choose_scene(first, title)
+  for (number, aria) in [(3, "D5 C6 G5"), (4, "C5 F5 B5")] {
+    choose_scene(first, number)
     sing(first, aria)
   }
 
   expect totals(first)[0] == "12 of 54 roses"
   first.reload()
   expect totals(first)[0] == "12 of 54 roses"
+}
+
+// `tower` is an index of `saved_at_par`.
+table Win      | tower: Int | keys: Str | earned: Int {
+  first_at_par | 0          | "3"       | 3
+  first_over   | 0          | "6 3"     | 2
+  second       | 1          | "7 2"     | 3
+  third        | 2          | "2 8 5"   | 3
+}
+
+// The roses that the save has for each of the first three scenes.
+fn roses_in_save(tab: BrowserTab) -> List<Int> {
+  breaths = json.decode<Career>(tab.stored(:local, "career") else save_of([])).fewest_breaths
+  saved_at_par[..3].map(((title, par)) => breaths.get(title).map(n => 3 + par - n) else 0)
+}
+
+// At each turn, one of two tabs wins a tower, with or without room to save it, and may be reloaded.
+// Sessions come from a few seeds, since 200 generated ones take a quarter of an hour.
+test "wins are saved whenever there's room, and none is lowered, in drawn sessions of two tabs"
+    with test_tabs {
+  set_time_limit(5m)
+  var dice = random.new(each(0..12))
+  tabs = [open_tab("/?scene=4"), open_tab("/?scene=4")]
+  var won_in_tab = [[0; 3]; 2], ever_won = [0; 3]
+  for _ in 0..7 {
+    (player, win, has_room) = (dice.below(2), Win.all[dice.below(Win.all.size)], dice.below(2) == 0)
+    tab = tabs[player]
+    before = roses_in_save(tab)
+    for any_tab in tabs { any_tab.set_storage_full(not has_room) }
+    choose_scene(tab, win.tower + 1)
+    tab.press("r")
+    for key in win.keys.words() {
+      tab.press(key)
+      wait(10s)
+    }
+
+    won_in_tab[player][win.tower] = max(won_in_tab[player][win.tower], win.earned)
+    ever_won[win.tower] = max(ever_won[win.tower], win.earned)
+
+    for tower, now in roses_in_save(tab) {
+      expect before[tower] <= now <= ever_won[tower]
+      if has_room { expect now >= won_in_tab[player][tower] }
+    }
+
+    if dice.below(4) == 0 {
+      tab.reload()
+      won_in_tab[player] = [0; 3]
+    }
+
+    // Each tab shows all that's saved, and its own wins.
+    in_save = roses_in_save(tab)
+    for i, any_tab in tabs {
+      total = List.filled_by(3, tower => max(in_save[tower], won_in_tab[i][tower])).sum()
+      expect totals(any_tab)[0] == "{total} of 54 roses"
+    }
+  }
 }
