@@ -49,6 +49,11 @@ disabled, and R adds no step: it only ends a warm-up, a hint or a tap's sentence
 The Program opens with the current scene or night in view. On a phone that's held sideways, the
 surtitle is in the panel beside the stage, which leaves the height to the tower.
 
+## Saved roses
+
+- A win that can't be saved still shows in its tab's Program, along with what other tabs have saved. It's
+  saved with that tab's next win, or after another tab's, if there's room by then.
+
 ## After a reload
 
 A reload brings back the attempt that was under way, even a lost one. So does loading any address of

@@ -19,9 +19,9 @@ with Speakers = Synthesizer {}
 
 // Nothing but a win, the sound switch and the tab's bookmark can change what's saved.
 claim never uses Storage.set except [
-  career.record,
-  career.restore_wins,
+  career.save_wins,
   synthesizer.toggle,
+  synthesizer.follow_other_tab,
   bookmark.save,
 ]
 

@@ -47,14 +47,41 @@ fn Career.keep_win(edit self, scene: Scene, win: Performance) {
   @keep_best(scene.title, u16(scene.breaths_counted(win)))
 }
 
-live saved = storage.slot("career", Career {}, on.outside_change: restore_wins())
+fn Career.merged(self, other: Career) -> Career {
+  // Each tower has the better of its two results, and none gains roses from anywhere else.
+  claim every scene: Scene {
+    result.roses(scene) == max(@roses(scene), other.roses(scene))
+  }
 
-// This tab's own results, since it was loaded.
+  var both = self
+  for title, breaths in other.fewest_breaths {
+    invariant every key: Text {
+      both.fewest_breaths.get(key)
+        == match (@fewest_breaths.get(key), other.fewest_breaths.get(key)) {
+          (ours, some(theirs)) if not _rest.has(key) => some(min(theirs, ours else theirs))
+          (ours, _) => ours
+        }
+    }
+
+    both.keep_best(title, breaths)
+  }
+
+  both
+}
+
+// A slot whose save has failed keeps that value, and stops hearing other tabs. So one slot does the
+// writing, and `saved` always has what's really there.
+live saved = storage.slot("career", Career {}, on.outside_change: restore_wins())
+live writer = storage.slot("career", Career {})
+
+// This tab's own results since it was loaded, whether or not they could be saved.
 var wins = Career {}
+
+live standings = @saved.value.merged(@wins)
 
 pub live total_roses = scenes.sum(scene => roses(scene))
 
-pub fn roses(scene: Scene) -> Int { @saved.value.roses(scene) }
+pub fn roses(scene: Scene) -> Int { @standings.roses(scene) }
 
 pub fn tour_roses(tour: Tour) -> Int {
   List.filled_by(nights_per_tour, i => roses(tour.scene(i + 1))).sum()
@@ -65,15 +92,16 @@ pub fn record(scene: Scene, performance: Performance) {
   is_kept = scene.is_on_tour or scenes.any(other => other.title == scene.title)
   if not performance.is_won() or not is_kept { return }
   @wins.keep_win(scene, performance)
-  @saved.change(it => it.keep_win(scene, performance))
+  save_wins()
 }
 
 // Browsers don't lock this storage, so a tab that saves at the same moment can erase a win from
 // here. A save that's been deleted, or that can't be read, is left as it is.
-pub fn restore_wins() {
-  theirs = @saved.found else return
-  for title, breaths in @wins.fewest_breaths {
-    if theirs.fewest_breaths.get(title) is some(best) and best <= breaths { continue }
-    @saved.change(it => it.keep_best(title, breaths))
-  }
+fn restore_wins() {
+  if @saved.found is not none { save_wins() }
+}
+
+pub fn save_wins() {
+  @saved.read_again()
+  if @standings != @saved.value { @writer.set(@standings) }
 }

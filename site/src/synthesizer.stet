@@ -19,7 +19,14 @@ var sung_hertz: F64? = none
 live sound_setting = storage.slot("sound", true)
 pub live is_on = @sound_setting.value
 
+// A slot whose save has failed stops hearing other tabs, so this one listens for it.
+live saved_setting = storage.slot("sound", true, on.outside_change: follow_other_tab())
+
 pub fn toggle() { @sound_setting.set(not @is_on) }
+
+pub fn follow_other_tab() {
+  if @sound_setting.has_failed { @sound_setting.set(@saved_setting.value) }
+}
 
 // This is a task, and not part of `toggle`, because another tab can change the setting too.
 task follow_switch {
