@@ -51,18 +51,23 @@ function connect(child) {
   };
 }
 
+function start(profile) {
+  // Its own sandbox doesn't work for root, and it loads nothing but this site.
+  const flags = ["--headless", "--no-sandbox", "--disable-gpu", "--remote-debugging-pipe"];
+  // It leads a process group of its own, so that all of its processes can be killed at once.
+  const child = spawn(findChromium(), [...flags, `--user-data-dir=${profile}`], {
+    stdio: ["ignore", "ignore", "ignore", "pipe", "pipe"],
+    detached: true,
+  });
+  return { child, exited: once(child, "exit"), send: connect(child) };
+}
+
 // Each tab runs `preamble` before the page's own script.
-export async function launch(site, preamble) {
+export async function launch(site, preamble = "") {
   const server = await serve(site);
   const origin = `http://127.0.0.1:${server.address().port}`;
   const profile = await mkdtemp(join(tmpdir(), "soprano-"));
-  // Its own sandbox doesn't work for root, and it loads nothing but this site.
-  const flags = ["--headless", "--no-sandbox", "--disable-gpu", "--remote-debugging-pipe"];
-  const child = spawn(findChromium(), [...flags, `--user-data-dir=${profile}`], {
-    stdio: ["ignore", "ignore", "ignore", "pipe", "pipe"],
-  });
-  const exited = once(child, "exit");
-  const send = connect(child);
+  let { child, exited, send } = start(profile);
 
   async function openTab(browserContextId, address) {
     const blank = { url: "about:blank", browserContextId, newWindow: true };
@@ -88,6 +93,15 @@ export async function launch(site, preamble) {
       } finally {
         await send("Target.disposeBrowserContext", { browserContextId });
       }
+    },
+
+    // This tab's storage is on disk, unlike a new player's.
+    open: (address) => openTab(undefined, address),
+
+    async killAndRestart() {
+      process.kill(-child.pid, "SIGKILL");
+      await exited;
+      ({ child, exited, send } = start(profile));
     },
 
     async close() {
