@@ -325,6 +325,15 @@ table Win      | tower: Int | keys: Str | earned: Int {
   third        | 2          | "2 8 5"   | 3
 }
 
+fn play(tab: BrowserTab, win: Win) {
+  choose_scene(tab, win.tower + 1)
+  tab.press("r")
+  for key in win.keys.words() {
+    tab.press(key)
+    wait(10s)
+  }
+}
+
 // The roses that the save has for each of the first three scenes.
 fn roses_in_save(tab: BrowserTab) -> List<Int> {
   breaths = json.decode<Career>(tab.stored(:local, "career") else save_of([])).fewest_breaths
@@ -344,13 +353,7 @@ test "wins are saved whenever there's room, and none is lowered, in drawn sessio
     tab = tabs[player]
     before = roses_in_save(tab)
     for any_tab in tabs { any_tab.set_storage_full(not has_room) }
-    choose_scene(tab, win.tower + 1)
-    tab.press("r")
-    for key in win.keys.words() {
-      tab.press(key)
-      wait(10s)
-    }
-
+    play(tab, win)
     won_in_tab[player][win.tower] = max(won_in_tab[player][win.tower], win.earned)
     ever_won[win.tower] = max(ever_won[win.tower], win.earned)
 
@@ -370,5 +373,32 @@ test "wins are saved whenever there's room, and none is lowered, in drawn sessio
       total = List.filled_by(3, tower => max(in_save[tower], won_in_tab[i][tower])).sum()
       expect totals(any_tab)[0] == "{total} of 54 roses"
     }
+  }
+}
+
+// A killed browser goes back to an earlier text of the save, and has to be started again.
+fn kill_and_restart(tab: BrowserTab, earlier_save: Str?, address: Str) {
+  tab.store(:local, "career", earlier_save, is_heard: false)
+  tab.visit(address)
+  wait(2s)
+}
+
+test "a kill takes no roses, however far back it puts the save, in drawn sessions" with test_tabs {
+  set_time_limit(5m)
+  var dice = random.new(each(0..8))
+  tab = return_with(saved_at_par[..dice.below(3)])
+  var best = roses_in_save(tab), earlier_saves: List<Text?> = [none]
+  for _ in 0..6 {
+    if dice.below(3) > 0 {
+      win = Win.all[dice.below(Win.all.size)]
+      play(tab, win)
+      best[win.tower] = max(best[win.tower], win.earned)
+    }
+
+    wait(2s)
+    earlier_saves.push(tab.stored(:local, "career"))
+    kill_and_restart(tab, earlier_saves[dice.below(earlier_saves.size)], "/")
+    expect roses_in_save(tab) == best and totals(tab)[0] == "{best.sum()} of 54 roses"
+    expect tab.address() == "/?scene={(best.find(0) else 3) + 1}"
   }
 }
