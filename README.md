@@ -53,6 +53,14 @@ surtitle is in the panel beside the stage, which leaves the height to the tower.
 
 - A win that can't be saved still shows in its tab's Program, along with what other tabs have saved. It's
   saved with that tab's next win, or after another tab's, if there's room by then.
+- A killed browser can undo a minute of saves, so each is copied to a backup in IndexedDB, as is the
+  save that the page finds when it opens. A win that's two seconds old survives a kill, and shows within
+  two seconds of the page's opening again. If that changes where the bare address or a tour's leads,
+  the page moves on, unless she has sung.
+- A kill can still take a win that's newer than that. It can take any from the last minute if the
+  browser had no room for the backup or refused it, or if the tab closed just as it won and no other was
+  open. The sound switch and the tab's place have no backup.
+- Clearing the site's data clears the roses. Deleting only the save doesn't, since the backup restores it.
 
 ## After a reload
 

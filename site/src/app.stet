@@ -17,9 +17,10 @@ import ./synthesizer { Synthesizer }
 
 with Speakers = Synthesizer {}
 
-// Nothing but a win, the sound switch and the tab's bookmark can change what's saved.
+// Nothing but the roses, the sound switch and the tab's bookmark can change what's saved.
 claim never uses Storage.set except [
   career.save_wins,
+  career.back_up,
   synthesizer.toggle,
   synthesizer.follow_other_tab,
   bookmark.save,

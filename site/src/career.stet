@@ -71,10 +71,10 @@ fn Career.merged(self, other: Career) -> Career {
 
 // A slot whose save has failed keeps that value, and stops hearing other tabs. So one slot does the
 // writing, and `saved` always has what's really there.
-live saved = storage.slot("career", Career {}, on.outside_change: restore_wins())
+live saved = storage.slot("career", Career {}, on.outside_change: follow_save())
 live writer = storage.slot("career", Career {})
 
-// This tab's own results since it was loaded, whether or not they could be saved.
+// What this tab has won or recovered since it was loaded, whether or not it could be saved.
 var wins = Career {}
 
 live standings = @saved.value.merged(@wins)
@@ -97,11 +97,49 @@ pub fn record(scene: Scene, performance: Performance) {
 
 // Browsers don't lock this storage, so a tab that saves at the same moment can erase a win from
 // here. A save that's been deleted, or that can't be read, is left as it is.
-fn restore_wins() {
-  if @saved.found is not none { save_wins() }
+fn follow_save() {
+  if @saved.found is none { return }
+  save_wins()
+  back_up()
 }
 
 pub fn save_wins() {
   @saved.read_again()
   if @standings != @saved.value { @writer.set(@standings) }
+}
+
+// A killed browser can undo a minute of saves, but not a file.
+const backup_key = "career"
+
+// Returns none if the browser wouldn't read it. One that's missing or damaged has no results.
+fn read_backup() -> Career? {
+  match await Storage.get_file(backup_key) {
+    :found(file) => json.try_decode<Career>(try await Files.read_text(file)) else Career {}
+    :missing => Career {}
+    :failed(_) => none
+  }
+}
+
+// It only ever adds to the backup, since the save may be one that a crash has put back.
+pub action back_up() {
+  queue if running
+
+  backup = await read_backup() else return
+  both = backup.merged(@saved.value)
+  if both == backup { return }
+  file = Files.from_bytes("career.json", "application/json", json.encode(both))
+  _ = await Storage.set_file(backup_key, file)
+}
+
+// Brings back any results that a crash took from the save.
+pub fn recover() {
+  backup = await read_backup() else return
+  if @saved.value.merged(backup) == @saved.value { return }
+  @wins = @wins.merged(backup)
+  save_wins()
+}
+
+task open_career {
+  await recover()
+  back_up()
 }

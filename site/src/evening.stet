@@ -12,12 +12,30 @@ task follow_address {
   restart on router.url
 
   billing = requested() else {
-    router.replace(address(whole_tour().map(tour => next_on_tour(tour)) else first_uncleared()))
+    lead_on(whole_tour())
     return
   }
 
   @now_playing = billing
   show.open(billing.staged())
+}
+
+// Goes to the first tower that isn't won, in this tour or anywhere. That can change a moment after
+// the page opens, if a crash had taken roses.
+action lead_on(tour: Tour?) {
+  restart if running
+
+  first_choice = next_to_win(tour)
+  router.replace(address(first_choice))
+  await career.recover()
+  choice = next_to_win(tour)
+  if choice != first_choice and @now_playing == first_choice and not show.has_sung {
+    router.replace(address(choice))
+  }
+}
+
+fn next_to_win(tour: Tour?) -> Billing {
+  if tour is some(chosen) { next_on_tour(chosen) } else { first_uncleared() }
 }
 
 fn requested() -> Billing? {
