@@ -1,5 +1,5 @@
 // Ways for the page tests to play the game and read the page.
-import test_tabs { BrowserTab, css, wait }
+import test_tabs { BoundingBox, BrowserTab, css, wait }
 import ./glass { Place }
 import ./layout { move_to }
 import ./solver { shortest_aria }
@@ -41,4 +41,13 @@ pub fn sing(tab: BrowserTab, notes: Str) {
 // Sings the shortest way to clear a night, from its start.
 pub fn make_par(tab: BrowserTab, tour: Tour, night: Night) {
   for note in shortest_aria(tour.scene(night).tower) else [] { sing(tab, note.label()) }
+}
+
+pub fn screen(width: Int, height: Int) -> BoundingBox {
+  BoundingBox { x: 0.0, y: 0.0, width: F64(width), height: F64(height) }
+}
+
+pub fn is_within(inner: BoundingBox, outer: BoundingBox) -> Bool {
+  outer.x <= inner.x and inner.x + inner.width <= outer.x + outer.width
+    and outer.y <= inner.y and inner.y + inner.height <= outer.y + outer.height
 }

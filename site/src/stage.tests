@@ -1,13 +1,14 @@
-import test_tabs { BrowserTab, css, open_tab, wait }
-import ./helpers { Silence, sing }
+import test_tabs { BoundingBox, BrowserTab, css, open_blank_tab, open_tab, wait }
+import ./helpers { Silence, glass_at, is_within, screen, sing }
 import ./scenes { scenes }
 import ./speakers { Speakers }
+import ./tour { Tour }
 
 with test_tabs, Speakers = Silence {}
 
 // Phones both ways up, less the browser's own bars, and then a tablet and a laptop.
 fn each_screen() -> (Int, Int) {
-  each((320, 568), (600, 280), (844, 340), (720, 1000), (1280, 800))
+  each((320, 568), (568, 320), (600, 280), (844, 340), (720, 1000), (1280, 800))
 }
 
 fn open_on_each_screen() -> BrowserTab {
@@ -72,6 +73,39 @@ test "sideways, the tallest towers' tags can be read, and the page needs no scro
 
     // In the drawing, a tag is 39.5 wide with its outline, and its letter is 19.
     for tag in tab.bounding_boxes(css(".glass .tag")) { expect tag.width / 39.5 * 19.0 >= least }
+  }
+}
+
+// The whole tower is in view, and the surtitle and the controls are in the panel beside it.
+fn expect_sideways_layout(tab: BrowserTab, width: Int, height: Int) {
+  expect is_within(tab.bounding_box(css("main")), screen(width, height))
+  expect not tab.overflows_horizontally(css("html"))
+  stage = tab.bounding_box(css(".stage"))
+  for part in tab.bounding_boxes(css(".glass .bowl, .glass .tag")) { expect is_within(part, stage) }
+  for tag in tab.bounding_boxes(css(".glass .tag")) { expect tag.width / 39.5 * 19.0 >= 6.0 }
+
+  panel = BoundingBox { ..screen(width, height), x: stage.width, width: F64(width) - stage.width }
+  controls = tab.bounding_boxes(css(".surtitle, .key, .moves button"))
+  expect controls.size == 12
+  for control in controls {
+    expect is_within(control, panel) and controls.count(other => other.overlaps(control)) == 1
+  }
+}
+
+test "a small phone that's held sideways has the panel, and every glass takes a tap" {
+  set_time_limit(5m)
+  width = each(568, 599)
+  tab = open_blank_tab()
+  tab.add_touch_screen()
+  tab.resize(width, 320)
+  for (address, scene) in [("scene=18", scenes[17]), ("tour=3&night=40", Tour.world.scene(40))] {
+    tab.visit("/?{address}")
+    expect_sideways_layout(tab, width, 320)
+    for glass in scene.tower.glasses {
+      target = css(glass_at(glass.place))
+      tab.tap(target)
+      expect tab.has_text(css(".tap"), tab.name_of(target))
+    }
   }
 }
 
