@@ -1,3 +1,4 @@
+import random
 import test_tabs { BoundingBox, BrowserTab, css, open_blank_tab, open_tab, wait }
 import ./helpers { Silence, glass_at, is_within, screen, sing }
 import ./scenes { scenes }
@@ -105,6 +106,26 @@ test "a small phone that's held sideways has the panel, and every glass takes a 
       target = css(glass_at(glass.place))
       tab.tap(target)
       expect tab.has_text(css(".tap"), tab.name_of(target))
+    }
+  }
+}
+
+test "every sideways phone from 568 by 280 has the panel, at drawn sizes and towers" {
+  set_time_limit(5m)
+  var dice = random.new(1)
+  tab = open_blank_tab()
+  if each(false, true) { tab.add_touch_screen() }
+
+  // Most are near the smallest, and the heights have both sides of each change in the styles.
+  for height in [280, 310, 311, 320, 375, 520] {
+    for spread in [1, 32, 100, 400] {
+      width = 568 + dice.below(spread)
+      tab.resize(width, height)
+      (scene, tour, night) = (dice.below(18) + 1, dice.below(3) + 1, dice.below(50) + 1)
+      for address in ["scene={scene}", "tour={tour}&night={night}"] {
+        tab.visit("/?{address}")
+        expect_sideways_layout(tab, width, height)
+      }
     }
   }
 }
