@@ -47,19 +47,19 @@ footer {
 }
 
 /* On a phone that's turned sideways, the surtitle and the controls go beside the stage. */
-@media (max-height: 520px) and (min-width: 600px) {
+@media (max-height: 520px) and (min-width: 568px) {
   main { grid-template: auto minmax(4.5rem, 1fr) auto / minmax(0, 1fr) 21rem; }
   main > :global(.stage) { grid-area: 1 / 1 / 4; }
   .news { grid-area: 2 / 2; align-self: center; padding: 0 0.5rem; }
 }
 
-@media (min-height: 311px) and (max-height: 520px) and (min-width: 600px) {
+@media (min-height: 320px) and (max-height: 520px) and (min-width: 568px) {
   header { grid-template-columns: 1fr; justify-items: center; }
   h2, nav { grid-area: auto; }
 }
 
 /* On the lowest screens, the menu stays beside the titles, to leave room for the surtitle. */
-@media (max-height: 310px) {
+@media (max-height: 319px) {
   header { padding-block: 0.2rem; }
   header .wide-only { display: none; }
 }

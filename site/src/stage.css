@@ -77,8 +77,14 @@
 }
 
 /* Sideways, the surtitle is beside the stage, so the tower takes its row too. */
-@media (max-height: 520px) and (min-width: 600px) {
-  .stage { grid-template-rows: 0.5rem minmax(0, 1fr) 3.25rem; }
+@media (max-height: 520px) and (min-width: 568px) {
+  /* On the narrowest stage, the cast steps aside for the tally. */
+  .stage {
+    --wing: clamp(2.5rem, 100% - 12rem, 4.5rem);
+    grid-template-rows: 0.5rem minmax(0, 1fr) 3.25rem;
+    grid-template-columns: var(--wing) minmax(0, 1fr) var(--wing);
+  }
+
   .valance { height: 0.9rem; background-size: 4rem 100%; }
   .boards { height: 4.5rem; }
   .curtain, .curtain.right { bottom: 3.75rem; }

@@ -108,6 +108,11 @@ test "a small phone that's held sideways has the panel, and every glass takes a 
       expect tab.has_text(css(".tap"), tab.name_of(target))
     }
   }
+
+  tab.visit("/?scene=6")
+  sing(tab, "D5")
+  expect_room_for_tap(tab, "A goblet with 5 of 5 measures rings B4", "A goblet has filled to B4")
+  expect_sideways_layout(tab, width, 320)
 }
 
 test "every sideways phone from 568 by 280 has the panel, at drawn sizes and towers" {
@@ -117,7 +122,7 @@ test "every sideways phone from 568 by 280 has the panel, at drawn sizes and tow
   if each(false, true) { tab.add_touch_screen() }
 
   // Most are near the smallest, and the heights have both sides of each change in the styles.
-  for height in [280, 310, 311, 320, 375, 520] {
+  for height in [280, 310, 311, 319, 320, 375, 520] {
     for spread in [1, 32, 100, 400] {
       width = 568 + dice.below(spread)
       tab.resize(width, height)
