@@ -69,3 +69,17 @@ play("with all storage refused, a reload opens afresh", "/?scene=18&refused", as
   await tab.sing("B5 D5 C5 G5 B5 D5");
   await tab.expectText(".surtitle", "The tower is cleared in 6 breaths!");
 });
+
+play("with all storage refused, just the curtain calls say so", "/?scene=1&refused", async (tab) => {
+  const complaints = `String(document.body.innerText.match(/.*couldn.t.*/g) ?? "")`;
+  for (const [title, notes] of [["Warming Up", "E5"], ["First Things First", "B5 D5"]]) {
+    await tab.expectText("h2 span", title);
+    await tab.until(complaints, "");
+    await tab.sing(notes);
+    await tab.until(complaints, "These roses couldn't be saved on this device.");
+    await tab.evaluate(`document.querySelector(".review .primary").click()`);
+  }
+
+  await tab.evaluate(`document.querySelector("[aria-label=Program]").click()`);
+  await tab.expectText(".part small", "6 of 54 roses");
+});

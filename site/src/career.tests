@@ -1,6 +1,6 @@
 import random
 import test_tabs { BrowserTab, css, open_blank_tab, open_tab, wait }
-import ./helpers { Silence, make_par, sing, tags }
+import ./helpers { Silence, make_par, sing, tags, unsaved }
 import ./speakers { Speakers }
 import ./tour { Tour }
 
@@ -302,6 +302,7 @@ test "a tab goes on saving after a failed save and another tab's win" with test_
   first = open_tab("/?scene=1")
   first.set_storage_full(true)
   sing(first, "E5")
+  expect first.name_of(css(".review .roses")) == "3 of 3 roses" and first.is_visible(unsaved)
   first.set_storage_full(false)
   second = open_tab("/?scene=2")
   sing(second, "B5 D5")
@@ -310,6 +311,7 @@ test "a tab goes on saving after a failed save and another tab's win" with test_
   for (number, aria) in [(3, "D5 C6 G5"), (4, "C5 F5 B5")] {
     choose_scene(first, number)
     sing(first, aria)
+    expect first.is_visible("Bravissima!") and not first.is_visible(unsaved)
   }
 
   expect totals(first)[0] == "12 of 54 roses"

@@ -1,5 +1,5 @@
-import test_tabs { BrowserTab, css, open_tab, wait }
-import ./helpers { Silence, sing, surtitle }
+import test_tabs { BrowserTab, css, open_tab, role, wait }
+import ./helpers { Silence, sing, surtitle, unsaved }
 import ./speakers { Speakers }
 
 with test_tabs, Speakers = Silence {}
@@ -127,6 +127,39 @@ test "a hint follows nobody to the next night, or back to this one" {
   tab.back()
   sing(tab, "A5 E5 B5")
   expect shown(tab) == "3 of 3 roses"
+}
+
+test "with no room, each scene's curtain call says so, an encore's doesn't, and no notice comes" {
+  tab = open_tab("/?scene=1")
+  tab.set_storage_full(true)
+  sing(tab, "E5")
+  expect tab.is_visible(unsaved)
+  tab.click("Next scene")
+  tab.click("Turn sound off")
+  expect tab.is_visible("Turn sound on") and not tab.has_text(css("body"), "be saved")
+  sing(tab, "B5 D5")
+  expect tab.is_visible(unsaved) and not tab.is_visible(role(:alert))
+  tab.click("Program")
+  expect tab.is_visible("You have 6 of 54 roses.")
+
+  tab.visit("/?encore=7")
+  sing(tab, "C5 E5 F5 A5 C6")
+  expect shown(tab) == "3 of 3 roses" and not tab.is_visible(unsaved)
+}
+
+test "with no room, a curtain call says so only if it shows more roses than are saved" {
+  (first, again, is_more) = each(("E5", "E5", false), ("E5", "A5 E5", false), ("A5 E5", "E5", true))
+  tab = open_tab("/?scene=1")
+  sing(tab, first)
+  before = kept(tab)
+  tab.set_storage_full(true)
+  tab.click("Sing it again")
+  sing(tab, again)
+  expect tab.is_visible("Next scene") and tab.is_visible(unsaved) == is_more
+  for button in ["Sing it again", "Undo"] { tab.click(button) }
+  expect tab.is_visible("Next scene") and tab.is_visible(unsaved) == is_more
+  tab.reload()
+  expect kept(tab) == before and before != ""
 }
 
 type Move = sing_on | finish | hint | undo | start_over | reload

@@ -13,6 +13,8 @@ pub Silence is Speakers {
   fn play(self, _cue: Cue) {}
 }
 
+pub const unsaved = "These roses couldn't be saved on this device."
+
 // A selector for the glass in this place, if it's standing.
 pub fn glass_at(place: Place) -> Text { ".glass[transform='{move_to(place)}']" }
 
@@ -48,6 +50,8 @@ pub fn screen(width: Int, height: Int) -> BoundingBox {
 }
 
 pub fn is_within(inner: BoundingBox, outer: BoundingBox) -> Bool {
-  outer.x <= inner.x and inner.x + inner.width <= outer.x + outer.width
-    and outer.y <= inner.y and inner.y + inner.height <= outer.y + outer.height
+  outer.x <= inner.x
+    and inner.x + inner.width <= outer.x + outer.width
+    and outer.y <= inner.y
+    and inner.y + inner.height <= outer.y + outer.height
 }

@@ -1,6 +1,6 @@
 import random
 import test_tabs { BoundingBox, BrowserTab, css, open_blank_tab, open_tab, wait }
-import ./helpers { Silence, glass_at, is_within, screen, sing }
+import ./helpers { Silence, glass_at, is_within, screen, sing, unsaved }
 import ./scenes { scenes }
 import ./speakers { Speakers }
 import ./tour { Tour }
@@ -159,6 +159,40 @@ test "every curtain call fits the stage, and its buttons can be pressed from top
   tab.click("Hint")
   sing(tab, "A5 E5 B5")
   expect_curtain_call_fits(tab, "Next night")
+}
+
+test "the longest curtain call can be read and pressed, when its roses couldn't be saved" {
+  set_time_limit(5m)
+  (width, height) = each((320, 568), (568, 320), (568, 280), (600, 280))
+  tab = open_blank_tab()
+  if each(false, true) { tab.add_touch_screen() }
+  tab.resize(width, height)
+  tab.visit("/?tour=1&night=2")
+  tab.set_storage_full(true)
+  tab.click("Hint")
+  sing(tab, "A5 E5 B5")
+  expect tab.name_of(css(".review .roses")) == "2 of 3 roses"
+  expect tab.texts(css(".review p"))
+    == ["The hint cost you the third rose. Reload to try for it.", unsaved]
+  expect_curtain_call_fits(tab, "Next night")
+  expect is_within(tab.bounding_box(css(".review")), screen(width, height))
+  expect not tab.overflows_horizontally(css(".review"))
+}
+
+test "nothing covers the controls after a failed save" {
+  set_time_limit(5m)
+  (width, height) = each((1280, 800), (390, 664))
+  tab = open_tab("/?scene=1")
+  tab.resize(width, height)
+  tab.set_storage_full(true)
+  sing(tab, "E5")
+  for button in ["Next scene", "Turn sound off"] {
+    tab.click(button)
+    covers = tab.bounding_boxes(css("[role=alert], [role=status], .review"))
+    for control in tab.bounding_boxes(css(".key, .moves button")) {
+      expect not covers.any(cover => cover.overlaps(control))
+    }
+  }
 }
 
 // Taps a glass while there's news, and checks that both can be read and nothing is in the way.
