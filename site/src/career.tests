@@ -1,5 +1,5 @@
 import random
-import test_tabs { BrowserTab, css, open_blank_tab, open_tab, wait }
+import test_tabs { BrowserTab, css, open_blank_tab, open_tab, role, wait }
 import ./helpers { Silence, make_par, sing, tags, unsaved }
 import ./speakers { Speakers }
 import ./tour { Tour }
@@ -344,7 +344,7 @@ fn roses_in_save(tab: BrowserTab) -> List<Int> {
 
 // At each turn, one of two tabs wins a tower, with or without room to save it, and may be reloaded.
 // Sessions come from a few seeds, since 200 generated ones take a quarter of an hour.
-test "wins are saved whenever there's room, and none is lowered, in drawn sessions of two tabs"
+test "wins are saved if there's room, or said not to be, and never lowered, in drawn sessions"
     with test_tabs {
   set_time_limit(5m)
   var dice = random.new(each(0..12))
@@ -363,6 +363,12 @@ test "wins are saved whenever there's room, and none is lowered, in drawn sessio
       expect before[tower] <= now <= ever_won[tower]
       if has_room { expect now >= won_in_tab[player][tower] }
     }
+
+    // The roses that are shown are saved, or else the curtain call, and nothing else, says so.
+    expect tab.name_of(css(".review .roses")) == "{win.earned} of 3 roses"
+    is_saved = roses_in_save(tab)[win.tower] >= win.earned
+    expect tab.texts(css(".review p")).has(unsaved) == not is_saved
+    expect tab.count(role(:alert)) == 0
 
     if dice.below(4) == 0 {
       tab.reload()
