@@ -54,8 +54,11 @@ scrolling, and tags' letters are at least 6 pixels. A narrower or lower screen h
 
 ## Saved roses
 
-- A win that can't be saved still shows in its tab's Program, along with what other tabs have saved. It's
-  saved with that tab's next win, or after another tab's, if there's room by then.
+- If a scene's or a night's roses can't be saved, its curtain call says "These roses couldn't be saved on
+  this device.", unless as many are already saved for that tower. An encore's never does. There's no other
+  notice, and none for a sound switch that can't be saved.
+- Those roses still show in that tab's Program, along with what other tabs have saved. They're saved with
+  that tab's next win, or after another tab's, if there's room by then. Until then, a reload loses them.
 - A killed browser can undo a minute of saves, so each is copied to a backup in IndexedDB, as is the
   save that the page finds when it opens. A win that's two seconds old survives a kill, and shows within
   two seconds of the page's opening again. If that changes where the bare address or a tour's leads,

@@ -72,7 +72,7 @@ fn Career.merged(self, other: Career) -> Career {
 // A slot whose save has failed keeps that value, and stops hearing other tabs. So one slot does the
 // writing, and `saved` always has what's really there.
 live saved = storage.slot("career", Career {}, on.outside_change: follow_save())
-live writer = storage.slot("career", Career {})
+live writer = storage.slot("career", Career {}, shows_notice: false)
 
 // What this tab has won or recovered since it was loaded, whether or not it could be saved.
 var wins = Career {}
@@ -87,10 +87,19 @@ pub fn tour_roses(tour: Tour) -> Int {
   List.filled_by(nights_per_tour, i => roses(tour.scene(i + 1))).sum()
 }
 
-// Saves the result if it's a win. Encores aren't kept, since there's no end to them.
+// Encores aren't kept, since there's no end to them.
+fn is_kept(scene: Scene) -> Bool {
+  scene.is_on_tour or scenes.any(other => other.title == scene.title)
+}
+
+// Whether the save should have this many roses for the tower, and has fewer.
+pub fn is_unsaved(scene: Scene, earned: Int) -> Bool {
+  is_kept(scene) and @saved.value.roses(scene) < earned
+}
+
+// Saves the result if it's a win.
 pub fn record(scene: Scene, performance: Performance) {
-  is_kept = scene.is_on_tour or scenes.any(other => other.title == scene.title)
-  if not performance.is_won() or not is_kept { return }
+  if not performance.is_won() or not is_kept(scene) { return }
   @wins.keep_win(scene, performance)
   save_wins()
 }

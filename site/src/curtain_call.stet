@@ -1,5 +1,6 @@
 // What the audience makes of a cleared tower.
 import ./billing { Billing }
+import ./career
 import ./evening
 import ./roses { Rose, Roses }
 import ./show
@@ -20,6 +21,7 @@ table onward_label(billing: Billing, has_next: Bool) -> Str {
 pub view CurtainCall() {
   live breaths = show.performance.aria.size
   live earned = show.scene.roses_for(show.scene.breaths_counted(show.performance))
+  live is_unsaved = career.is_unsaved(show.scene, @earned)
 
   // A win that Undo brings back has no wave. It mustn't take the focus, or the next press that's
   // meant for Undo would leave the tower.
@@ -49,9 +51,17 @@ pub view CurtainCall() {
           "It can be done in {show.scene.par.with_noun("breath", "breaths")}."
         }
       </p>
+      if @is_unsaved {
+        <p id="unsaved">"These roses couldn't be saved on this device."</p>
+      }
       <div class="row">
         <button on.click={show.start_over()}>"Sing it again"</button>
-        <button class="primary" autofocus={@is_just_won} on.click={evening.go_on()}>
+        <button
+          class="primary"
+          autofocus={@is_just_won}
+          aria-describedby={if @is_unsaved { "unsaved" } else { none }}
+          on.click={evening.go_on()}
+        >
           {onward_label(evening.now_playing, evening.now_playing.next() is not none)}
         </button>
       </div>

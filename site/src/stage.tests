@@ -177,6 +177,12 @@ test "the longest curtain call can be read and pressed, when its roses couldn't 
   expect_curtain_call_fits(tab, "Next night")
   expect is_within(tab.bounding_box(css(".review")), screen(width, height))
   expect not tab.overflows_horizontally(css(".review"))
+
+  // This one has the widest heading and buttons.
+  tab.visit("/?scene=1")
+  sing(tab, "F5 G5 E5")
+  expect tab.is_visible(unsaved)
+  expect_curtain_call_fits(tab, "Next scene")
 }
 
 test "nothing covers the controls after a failed save" {

@@ -16,7 +16,7 @@ var voice: Voice? = none
 // What she's singing, even while the sound is off.
 var sung_hertz: F64? = none
 
-live sound_setting = storage.slot("sound", true)
+live sound_setting = storage.slot("sound", true, shows_notice: false)
 pub live is_on = @sound_setting.value
 
 // A slot whose save has failed stops hearing other tabs, so this one listens for it.
