@@ -1,5 +1,5 @@
-import test_tabs { BrowserTab, css, open_tab, role, wait }
-import ./helpers { Silence, sing }
+import test_tabs { BrowserTab, css, open_blank_tab, open_tab, role, wait }
+import ./helpers { Silence, is_within, screen, sing }
 import ./speakers { Speakers }
 
 with test_tabs, Speakers = Silence {}
@@ -112,5 +112,45 @@ test "the Program opens with the current scene or night wholly in view" {
       expect entry.y + entry.height <= sheet.y + sheet.height <= F64(height)
       tab.press("escape")
     }
+  }
+}
+
+// It's wholly inside the dialog and the screen, and only Close may be where the heading is.
+fn expect_in_view(tab: BrowserTab, target: Str, width: Int, height: Int) {
+  box = tab.bounding_box(target)
+  expect is_within(box, tab.bounding_box(role(:dialog))) and is_within(box, screen(width, height))
+  expect box.overlaps(tab.bounding_box(css("dialog > header"))) == tab.has_text(target, "Close")
+}
+
+test "Close is in view with the tower that's on, and takes a tap at the Program's end" {
+  set_time_limit(5m)
+  (width, height) = each((320, 568), (568, 320), (600, 280), (844, 340))
+  tab = open_blank_tab()
+  tab.add_touch_screen()
+  tab.resize(width, height)
+  for tower in ["scene=18", "tour=3&night=40"] {
+    tab.visit("/?{tower}")
+    tab.click("Program")
+    wait(1s)
+    for target in ["Close", css("[aria-current='true']")] {
+      expect_in_view(tab, target, width, height)
+    }
+
+    tab.scroll_by(css("[aria-current='true']"), 0.0, 5000.0)
+    wait(1s)
+    for target in ["Close", "Encore: a new tower every time"] {
+      expect_in_view(tab, target, width, height)
+    }
+
+    tab.tap("Close")
+    expect not tab.is_visible(role(:dialog))
+  }
+
+  tab.click("Program")
+  tab.focus(css("#night-40"))
+  for (key, night) in [("home", 1), ("end", 50)] {
+    tab.press(key)
+    wait(1s)
+    expect_in_view(tab, css("#night-{night}"), width, height)
   }
 }
