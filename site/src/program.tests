@@ -1,3 +1,4 @@
+import random
 import test_tabs { BrowserTab, css, open_blank_tab, open_tab, role, wait }
 import ./helpers { Silence, is_within, screen, sing }
 import ./speakers { Speakers }
@@ -152,5 +153,37 @@ test "Close is in view with the tower that's on, and takes a tap at the Program'
     tab.press(key)
     wait(1s)
     expect_in_view(tab, css("#night-{night}"), width, height)
+  }
+}
+
+test "in drawn sessions in a booklet, Close and whatever the keys move to are in view" {
+  set_time_limit(5m)
+  (tower, booklet) =
+    each(("tour=2&night=33", "Program"), ("scene=14", "Program"), ("scene=1", "How to play"))
+  keys = ["shift+tab", "shift+tab", "tab", "up", "up", "down", "left", "right", "home", "end"]
+  focused = css("dialog button:focus")
+  var dice = random.new(1)
+  tab = open_blank_tab()
+  if each(false, true) { tab.add_touch_screen() }
+  tab.visit("/?{tower}")
+  for (width, height) in [(320, 568), (568, 280), (568 + dice.below(400), 280 + dice.below(240))] {
+    tab.resize(width, height)
+    tab.click(booklet)
+    for _ in 0..25 {
+      before = tab.texts(focused)
+      if dice.below(5) == 0 {
+        tab.scroll_by(role(:dialog), 0.0, F64(dice.below(1200) - 600))
+      } else {
+        tab.press(keys[dice.below(keys.size)])
+      }
+
+      wait(1s)
+      expect_in_view(tab, "Close", width, height)
+      if tab.count(focused) == 1 and tab.texts(focused) != before {
+        expect_in_view(tab, focused, width, height)
+      }
+    }
+
+    tab.click("Close")
   }
 }
