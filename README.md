@@ -46,7 +46,8 @@ further Undos go on back through that attempt. A breath that she's in the middle
 returns to just before it. If it was her first, it's only dropped. With nothing sung, Start over is
 disabled, and R adds no step: it only ends a warm-up, a hint or a tap's sentence. Undo has no limit.
 
-The Program opens with the current scene or night in view.
+The Program opens with the current scene or night in view. Its Close button stays in view however far
+it's scrolled, as does the one in How to play, and nothing that the keys move to is hidden behind it.
 
 On a phone that's held sideways, from 568 pixels wide and 280 to 520 high, the surtitle, the keys, Undo,
 Start over and Hint are in a panel beside the stage. They and the whole tower are in view without

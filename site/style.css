@@ -28,4 +28,9 @@ h2, h3 { font-family: var(--font-heading); }
 
 dialog { width: 56rem; max-width: calc(100vw - 1.5rem); border: 3px double var(--brass); background: #1f0d17; }
 dialog > header { display: flex; flex-wrap: nowrap; align-items: center; justify-content: space-between; gap: 1rem; }
+
+/* The heading stays in view, for its Close button, and whatever is scrolled to stops clear of it. */
+dialog { padding-top: 0; scroll-padding-block: 4.5rem 0.5rem; }
+dialog > header { position: sticky; top: 0; z-index: 1; margin: 1rem -0.5rem 0.5rem; padding: 0.5rem; background: inherit; }
+
 dialog h2 { margin: 0; color: var(--gold); font-size: clamp(1.25rem, 4vw, 1.6rem); }
