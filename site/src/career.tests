@@ -464,3 +464,21 @@ test "clearing the site's data clears the roses, even with a tab open" with test
   wait(2s)
   expect totals(tab)[0] == "0 of 54 roses"
 }
+
+test "a win keeps what another tab saved while this one was frozen" with test_tabs {
+  tab = open_tab("/?scene=1")
+  tab.store(:local, "career", save_of([("Duet", 4)]), is_heard: false)
+  sing(tab, "E5")
+  expect tab.stored(:local, "career") == save_of([("Duet", 4), ("Warming Up", 1)])
+}
+
+test "singing it again saves a win that there was no room for" with test_tabs {
+  tab = open_tab("/?scene=1")
+  for is_full in [true, false] {
+    tab.set_storage_full(is_full)
+    tab.press("r")
+    sing(tab, "E5")
+    expect tab.is_visible(unsaved) == is_full
+      and roses_in_save(tab)[0] == if is_full { 0 } else { 3 }
+  }
+}

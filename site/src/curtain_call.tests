@@ -75,6 +75,14 @@ test "a reload with nothing sung lifts the price" {
   expect shown(tab) == "3 of 3 roses"
 }
 
+test "a reload that drops her first breath lifts the price too" {
+  tab = open_tab("/?tour=1&night=2")
+  for button in ["Hint", "Sing A5"] { tab.click(button) }
+  tab.reload()
+  sing(tab, "A5 E5 B5")
+  expect shown(tab) == "3 of 3 roses"
+}
+
 test "a win that Undo brings back has the roses that it earned then" {
   tab = open_tab("/?tour=1&night=3")
   sing(tab, "C5 F5 D5")
