@@ -10,7 +10,7 @@ tower has an address that can be shared. Every sound is synthesized by the page.
     stet run --watch      # serves it at http://127.0.0.1:8080
     stet prove            # proves the claims
     stet test             # runs the tests, a few of which need Chromium
-    stet test --scripts   # also measures the page's sound, and tries Back and refused storage
+    stet test --scripts   # also measures the page's sound, and tries Back, refused storage and a kill
     stet release          # writes the site to site/dist
 
 It's written in Stet, whose pages are experimental. It has been tried only in Chromium.
@@ -67,6 +67,10 @@ scrolling, and tags' letters are at least 6 pixels. A narrower or lower screen h
 - A kill can still take a win that's newer than that. It can take any from the last minute if the
   browser had no room for the backup or refused it, or if the tab closed just as it won and no other was
   open. The sound switch and the tab's place have no backup.
+- Browsers don't lock the save, so two tabs' wins within a few milliseconds may still lose one, if its tab
+  closes just then.
+- A save that's been damaged by hand counts as no roses, and its text is set aside under `career.unread`
+  when it's next saved over. Any roses that the backup has still come back as the page opens.
 - Clearing the site's data clears the roses. Deleting only the save doesn't, since the backup restores it.
 
 ## After a reload
@@ -82,6 +86,7 @@ breath. Undo goes back through that attempt to the opening tower, and earlier at
 - Each tab has its own place, and a new tab starts afresh. A browser's "Duplicate tab" copies the place
   along with the tab's history, and the two go their own ways from there.
 - Going to another tower drops the attempt, even if you return by Back.
+- With all storage refused, leaving the page may drop the attempt.
 
 ## On tour
 
@@ -135,9 +140,11 @@ Besides the rules in SPEC.md and above:
 - **Saved roses are never lost, lowered or credited to another tower.** A result is saved as a number
   of breaths under the title of its scene or night. So a scene or a tour that's renamed has to go on
   finding its old results, and a par can't be changed. If another tab saves over a win, the tab that
-  won it saves it again.
+  won it saves it again. The only exceptions are the limits under "Saved roses".
+- **Roses that a scene's or a night's curtain call shows are saved, or else it says that they aren't.**
 - **A win after a hint never earns a night's third rose,** even with a reload in the middle of the
-  attempt. At par, it's saved as one breath over.
+  attempt. At par, it's saved as one breath over. The exception is a reload that drops her first breath:
+  that leaves nothing sung, so it lifts the price.
 
 ## What's proved
 
@@ -175,6 +182,9 @@ Roses:
   through Undo, Start over and reloads, is only tested.
 - Recording a win keeps that tower's best result, and changes no other tower's (`Career.keep_best`,
   `Career.keep_win`). Results go by title, and that no two towers share one is only tested.
+- Merging two sets of results gives each tower the better of its roses in them (`Career.merged`). That's
+  how a tab's wins, the save and the backup are put together. When they're read and written, and what the
+  curtain call says of that, is only tested.
 
 Reloads:
 
@@ -207,9 +217,11 @@ to the browser's storage (app.stet), and that only the synthesizer and its hall 
 - **The price of a hint.** curtain_call.tests compares the roses that are shown and saved with a plain
   model, in drawn sessions of singing, Hint, Undo, Start over and reloads on one night.
 - **Saved roses.** career.tests loads a save that's written out by hand, for each of the eighteen
-  scenes and every night, checks when a win is saved, and has other tabs save over it. Browsers don't
-  lock this storage, so of two wins within a few milliseconds, one is still lost if its tab closes
-  just then.
+  scenes and every night, checks when a win is saved, and has other tabs save over it. In drawn
+  sessions, two tabs win with and without room, and the save, the Program and the curtain call's sentence
+  are checked after each win. Other sessions put the save back as a kill would.
+- **A killed browser.** test/crash.mjs kills Chromium two seconds after a win, and starts it again. No
+  power cut was tried.
 - **How long a tap's sentence stays.** surtitles.tests taps a drawn glass at a drawn moment of a
   breath, and compares the sentence with that glass from then on. It also taps beside each kind of news.
 - **Undo and Start over.** show.tests compares the glasses, the floor, the staff and the saved roses
@@ -219,11 +231,13 @@ to the browser's storage (app.stet), and that only the synthesizer and its hall 
   goes Back through Chromium's cache of pages, and plays with all storage refused. No real phone was
   made to discard the page.
 - That nothing covers a glass as a scene opens, or the curtain call's buttons, and that the longest
-  news and taps fit together above or beside the tower, on five sizes of screen (stage.tests). Another
+  news and taps fit together above or beside the tower, on six sizes of screen (stage.tests). Another
   device's fonts may wrap differently. The curtain call itself may stand in front of the conductor's
   glass. Three nights are tried in the same way, with the price of a hint, and the Program on phones.
 - That the tallest towers' tags have letters of 8 pixels at 844 by 340, and 6 at 600 by 280, and that
-  the Program opens with the current scene or night in view.
+  the panel fits drawn sizes of sideways phone, with and without a touch screen.
+- That the Program opens with the current scene or night in view, and that Close and whatever the keys
+  move to stay in view, in drawn sessions on small screens (program.tests).
 - That the note being sung is the one that breaks glasses, that a named pitch never goes stale, that
   only a bursting glass is missing from the stage, that the tally is this scene's, that a breath is
   never left hanging, that just the breaths after a hint are marked, and that a lost attempt says why.
@@ -247,7 +261,8 @@ A glass's level is kept between empty and full by a `where`, which is a guard wh
 ## The code
 
 It's in site/src, where a view's styles are in the .css file of the same name. The scripts in test/
-are JavaScript, because a page test can't hear Web Audio, use the cache behind Back or refuse storage.
+are JavaScript, because a page test can't hear Web Audio, use the cache behind Back, refuse storage or
+kill the browser.
 
 The nights are sketches in site/src/nights. The program in composer/ found them, and isn't part of the
 page: `stet run composer/main.stet -- world` prints that tour again.
@@ -262,5 +277,5 @@ page: `stet run composer/main.stet -- world` prints that tour again.
 | The rest of the page | app, keyboard, score, program, help |
 
 It uses Stet's look, icons, dialog, shortcuts, tabs, tooltips and undo. It leaves out toasts, since the
-surtitle carries every message. A tour's nights use neither data_table, since they're
-buttons with no columns to sort or filter, nor list_keys, which moves along just one axis.
+surtitle and the curtain call carry every message. A tour's nights use neither data_table, since
+they're buttons with no columns to sort or filter, nor list_keys, which moves along just one axis.
