@@ -1,5 +1,5 @@
 import test_tabs { css, open_blank_tab, open_tab, role, wait }
-import ./helpers { Silence, position, sing, staff, surtitle, tally }
+import ./helpers { Silence, choose_scene, position, shown_roses, sing, staff, surtitle, tally }
 import ./scenes { scenes }
 import ./speakers { Speakers }
 
@@ -78,7 +78,7 @@ test "a night that's reloaded can still earn three roses, and once won it opens 
   expect tally(tab).ends_with(" 9 in glasses, 16 on the floor")
   sing(tab, "B5 G5")
   expect surtitle(tab) == "The tower is cleared in 4 breaths!"
-  expect tab.name_of(css(".review .roses")) == "3 of 3 roses"
+  expect shown_roses(tab) == "3 of 3 roses"
   tab.reload()
   expect position(tab) == opening and tab.is_disabled("Undo")
   tab.click("Program")
@@ -146,12 +146,7 @@ test "each tab has its own place, which it loses by going to another tower" with
   for tab in [first, second] { tab.reload() }
   expect tally(first).ends_with(" 7 on the floor") and tally(second).ends_with(" 1 on the floor")
 
-  if each(true, false) {
-    first.click("Program")
-    first.click(css(".entry", showing: "Basso Profondo"))
-  } else {
-    first.visit("/?scene=6")
-  }
+  if each(true, false) { choose_scene(first, 6) } else { first.visit("/?scene=6") }
 
   first.back()
   expect position(first) == opening

@@ -1,52 +1,14 @@
 import random
 import test_tabs { BrowserTab, css, open_blank_tab, open_tab, role, wait }
-import ./helpers { Silence, make_par, sing, tags, unsaved }
+import ./helpers { Silence, choose_scene, make_par, shown_roses, sing, tags, totals, unsaved }
+import ./save_helpers {
+  Win, breaths_in_save, kill_and_restart, play, return_with, roses_in_save, save_of, save_text,
+  saved_at_par, tour_at_par,
+}
 import ./speakers { Speakers }
 import ./tour { Tour }
 
 with Speakers = Silence {}
-
-// Each scene's key in the saves that players already have, and the breaths that earned them three
-// roses. If a test of these fails, they'd lose roses, so mend the code and leave this list alone.
-const saved_at_par: List<(Text, Int)> = [
-  ("Warming Up", 1),
-  ("First Things First", 2),
-  ("The Maestro’s Note", 3),
-  ("Out of Reach", 3),
-  ("My Cup Runneth Over", 3),
-  ("Basso Profondo", 3),
-  ("The Diamond", 4),
-  ("Top Heavy", 4),
-  ("Duet", 4),
-  ("The Hourglass", 3),
-  ("Brindisi", 4),
-  ("The Wine Rack", 5),
-  ("Coloratura", 4),
-  ("The Crown", 5),
-  ("The Chandelier", 5),
-  ("Triumphal Arch", 6),
-  ("The Mad Scene", 2),
-  ("Bring Down the House", 6),
-]
-
-// The same for every night of a tour.
-fn tour_at_par(number: Int) -> List<(Text, Int)> {
-  (name, par) = [("The Provinces", 3), ("The Capitals", 4), ("The World", 5)][number - 1]
-  List.filled_by(50, i => ("{name}, Night {i + 1}", par))
-}
-
-// This is written by hand, so that it doesn't follow a change to the format.
-fn save_of(results: [(Text, Int)]) -> Text {
-  entries = results.map(((title, breaths)) => "\"{title}\":{breaths}")
-  `{"fewest_breaths":{` + entries.join(",") + "}}"
-}
-
-fn return_with(results: [(Text, Int)]) -> BrowserTab {
-  tab = open_blank_tab()
-  tab.store(:local, "career", save_of(results))
-  tab.visit("/")
-  tab
-}
 
 test "no two scenes share a title, and so their roses" {
   expect Set.of(scenes.map(scene => scene.title)).size == scenes.size
@@ -82,7 +44,7 @@ test "a win improves its own result, and keeps the rest, even one for an unknown
   tab = return_with([("The Crown", 5), ("Warming Up", 3), ("From a Later Version", 4)])
   tab.visit("/?scene=1")
   sing(tab, "E5")
-  expect tab.stored(:local, "career")
+  expect save_text(tab)
     == save_of([("The Crown", 5), ("Warming Up", 1), ("From a Later Version", 4)])
 }
 
@@ -91,7 +53,7 @@ test "roses outlast Undo, Start over and a later loss" with test_tabs {
   sing(tab, "E5")
   tab.click(each("Undo", "Start over"))
   sing(tab, "C6")
-  expect tab.stored(:local, "career") == save_of([("Warming Up", 1)])
+  expect save_text(tab) == save_of([("Warming Up", 1)])
 }
 
 test "two tabs that are singing at once both keep their roses" with test_tabs {
@@ -112,7 +74,7 @@ test "a player who leaves as the last glass bursts keeps the roses" with test_ta
   wait(2800ms)
   expect tags(tab) == "A5"
   tab.reload()
-  expect tab.stored(:local, "career") == save_of([("Warming Up", 1)])
+  expect save_text(tab) == save_of([("Warming Up", 1)])
 }
 
 // In The Chandelier, these notes leave his glass standing alone for a moment, and then break it.
@@ -125,7 +87,7 @@ test "roses are saved just when the stage shows a tower that stays cleared" with
   var was_ever_alone = false
   for _ in 0..60 {
     is_alone = tab.count(css(".glass")) == 1 and tab.count(css(".glass .conductors")) == 1
-    expect (tab.stored(:local, "career") is not none) == (is_alone and is_win)
+    expect (save_text(tab) is not none) == (is_alone and is_win)
     was_ever_alone = was_ever_alone or is_alone
     wait(100ms)
   }
@@ -137,7 +99,7 @@ test "a win survives another tab's saving over it at the same moment" with test_
   tab = open_tab("/")
   sing(tab, "E5")
   tab.store(:local, "career", save_of([("Duet", 4)]))
-  expect tab.stored(:local, "career") == save_of([("Duet", 4), ("Warming Up", 1)])
+  expect save_text(tab) == save_of([("Duet", 4), ("Warming Up", 1)])
 }
 
 test "whatever another tab saves, each scene keeps the better of the two results" with test_tabs {
@@ -151,18 +113,18 @@ test "whatever another tab saves, each scene keeps the better of the two results
 
   // Each digit in base 5 is their result for one of three scenes, or 0 if they have none.
   for digits in 0..125 {
-    var written = List<(Text, Int)>(), best = Map<Text, u16>()
+    var written = List<(Text, Int)>(), best = Map<Text, Int>()
     for i, (title, _) in saved_at_par[..3] {
-      if ours[i] is some(breaths) { best[title] = u16(breaths) }
+      if ours[i] is some(breaths) { best[title] = breaths }
       theirs = digits / (5).pow(i) % 5
       if theirs > 0 {
         written.push((title, theirs))
-        best[title] = u16(min(theirs, ours[i] else theirs))
+        best[title] = min(theirs, ours[i] else theirs)
       }
     }
 
     tab.store(:local, "career", save_of(written))
-    expect json.decode<Career>(tab.stored(:local, "career") else "").fewest_breaths == best
+    expect breaths_in_save(tab) == best
   }
 }
 
@@ -172,7 +134,7 @@ test "an open tab doesn't bring back a deleted save, or replace one that it can'
   sing(tab, "E5")
   replacement: Text? = if each(true, false) { "a later format" } else { none }
   tab.store(:local, "career", replacement)
-  expect tab.stored(:local, "career") == replacement
+  expect save_text(tab) == replacement
 }
 
 test "a night's best result is saved beside the scenes', and its tour goes on from the next"
@@ -181,7 +143,7 @@ test "a night's best result is saved beside the scenes', and its tour goes on fr
   tab.visit("/?tour=1&night=1")
   for (aria, best) in [("F5 B5 G5 B5", 4), ("F5 G5 B5", 3), ("F5 B5 G5 B5", 3)] {
     sing(tab, aria)
-    expect tab.stored(:local, "career") == save_of([("Duet", 4), ("The Provinces, Night 1", best)])
+    expect save_text(tab) == save_of([("Duet", 4), ("The Provinces, Night 1", best)])
     tab.click("Sing it again")
   }
 
@@ -193,8 +155,7 @@ test "a night's win survives another tab's saving over it at the same moment" wi
   tab = open_tab("/?tour=2&night=9")
   make_par(tab, :capitals, 9)
   tab.store(:local, "career", save_of([("The World, Night 9", 6)]))
-  expect tab.stored(:local, "career")
-    == save_of([("The World, Night 9", 6), ("The Capitals, Night 9", 4)])
+  expect save_text(tab) == save_of([("The World, Night 9", 6), ("The Capitals, Night 9", 4)])
 }
 
 test "a night that's left in the middle of its last breath earns nothing, there or elsewhere"
@@ -205,7 +166,7 @@ test "a night that's left in the middle of its last breath earns nothing, there 
   tab.click("Program")
   tab.click("Encore: a new tower every time")
   wait(10s)
-  expect tab.stored(:local, "career") is none
+  expect save_text(tab) is none
 }
 
 test "a tour's address goes to its first night that isn't won, or to night 1" with test_tabs {
@@ -249,8 +210,8 @@ test "scene 18 gives three roses for all its hints, and leads to the first tour"
     sing(tab, note)
   }
 
-  expect tab.name_of(css(".review .roses")) == "3 of 3 roses"
-  expect (tab.stored(:local, "career") else "").contains(`"Bring Down the House":6`)
+  expect shown_roses(tab) == "3 of 3 roses"
+  expect (save_text(tab) else "").contains(`"Bring Down the House":6`)
   tab.click("Go on tour")
   expect tab.address() == "/?tour=1&night={night}"
 }
@@ -258,10 +219,7 @@ test "scene 18 gives three roses for all its hints, and leads to the first tour"
 test "an old save keeps its roses while two tabs win nights at once" with test_tabs {
   first = return_with(saved_at_par)
   second = open_tab("/?tour=3&night=1")
-  first.click("Program")
-  expect first.texts(css(".part small"))
-    == ["54 of 54 roses", "0 of 150 roses", "0 of 150 roses", "0 of 150 roses"]
-  first.click("Close")
+  expect totals(first) == ["54 of 54 roses", "0 of 150 roses", "0 of 150 roses", "0 of 150 roses"]
 
   sing(first, "F5 G5")
   sing(second, "B5 D5 C5 F5")
@@ -269,40 +227,21 @@ test "an old save keeps its roses while two tabs win nights at once" with test_t
   sing(second, "A5")
   for tab in [first, second] {
     tab.reload()
-    tab.click("Program")
-    expect tab.texts(css(".part small"))
-      == ["54 of 54 roses", "3 of 150 roses", "0 of 150 roses", "3 of 150 roses"]
+    expect totals(tab) == ["54 of 54 roses", "3 of 150 roses", "0 of 150 roses", "3 of 150 roses"]
   }
 }
 
 test "a player who saved every night's roses has them all, and none of the scenes'" with test_tabs {
   tab = return_with(tour_at_par(1) + tour_at_par(2) + tour_at_par(3))
-  tab.click("Program")
-  expect tab.texts(css(".part small"))
+  expect totals(tab)
     == ["0 of 54 roses", "150 of 150 roses", "150 of 150 roses", "150 of 150 roses"]
-}
-
-// Selectors and keys are several times as quick as labels, which matters to the drawn sessions.
-fn open_program(tab: BrowserTab) { tab.click(css("nav [aria-label=Program]")) }
-
-fn choose_scene(tab: BrowserTab, number: Int) {
-  open_program(tab)
-  tab.click(css("#scene-{number}"))
-}
-
-// The Program's totals for the scenes, and then for each tour.
-fn totals(tab: BrowserTab) -> List<Text> {
-  open_program(tab)
-  shown = tab.texts(css(".part small"))
-  tab.press("escape")
-  shown
 }
 
 test "a tab goes on saving after a failed save and another tab's win" with test_tabs {
   first = open_tab("/?scene=1")
   first.set_storage_full(true)
   sing(first, "E5")
-  expect first.name_of(css(".review .roses")) == "3 of 3 roses" and first.is_visible(unsaved)
+  expect shown_roses(first) == "3 of 3 roses" and first.is_visible(unsaved)
   first.set_storage_full(false)
   second = open_tab("/?scene=2")
   sing(second, "B5 D5")
@@ -317,29 +256,6 @@ test "a tab goes on saving after a failed save and another tab's win" with test_
   expect totals(first)[0] == "12 of 54 roses"
   first.reload()
   expect totals(first)[0] == "12 of 54 roses"
-}
-
-// `tower` is an index of `saved_at_par`.
-table Win      | tower: Int | keys: Str | earned: Int {
-  first_at_par | 0          | "3"       | 3
-  first_over   | 0          | "6 3"     | 2
-  second       | 1          | "7 2"     | 3
-  third        | 2          | "2 8 5"   | 3
-}
-
-fn play(tab: BrowserTab, win: Win) {
-  choose_scene(tab, win.tower + 1)
-  tab.press("r")
-  for key in win.keys.words() {
-    tab.press(key)
-    wait(10s)
-  }
-}
-
-// The roses that the save has for each of the first three scenes.
-fn roses_in_save(tab: BrowserTab) -> List<Int> {
-  breaths = json.decode<Career>(tab.stored(:local, "career") else save_of([])).fewest_breaths
-  saved_at_par[..3].map(((title, par)) => breaths.get(title).map(n => 3 + par - n) else 0)
 }
 
 // At each turn, one of two tabs wins a tower, with or without room to save it, and may be reloaded.
@@ -365,7 +281,7 @@ test "wins are saved if there's room, or said not to be, and never lowered, in d
     }
 
     // The roses that are shown are saved, or else the curtain call, and nothing else, says so.
-    expect tab.name_of(css(".review .roses")) == "{win.earned} of 3 roses"
+    expect shown_roses(tab) == "{win.earned} of 3 roses"
     is_saved = roses_in_save(tab)[win.tower] >= win.earned
     expect tab.texts(css(".review p")).has(unsaved) == not is_saved
     expect tab.count(role(:alert)) == 0
@@ -384,13 +300,6 @@ test "wins are saved if there's room, or said not to be, and never lowered, in d
   }
 }
 
-// A killed browser goes back to an earlier text of the save, and has to be started again.
-fn kill_and_restart(tab: BrowserTab, earlier_save: Str?, address: Str) {
-  tab.store(:local, "career", earlier_save, is_heard: false)
-  tab.visit(address)
-  wait(2s)
-}
-
 test "a kill takes no roses, however far back it puts the save, in drawn sessions" with test_tabs {
   set_time_limit(5m)
   var dice = random.new(each(0..8))
@@ -404,7 +313,7 @@ test "a kill takes no roses, however far back it puts the save, in drawn session
     }
 
     wait(2s)
-    earlier_saves.push(tab.stored(:local, "career"))
+    earlier_saves.push(save_text(tab))
     kill_and_restart(tab, earlier_saves[dice.below(earlier_saves.size)], "/")
     expect roses_in_save(tab) == best and totals(tab)[0] == "{best.sum()} of 54 roses"
     expect tab.address() == "/?scene={(best.find(0) else 3) + 1}"
@@ -435,7 +344,7 @@ test "a damaged save counts as no roses, and a win sets it aside, even through a
   damaged = save_of([("Duet", 4), ("Brindisi", 70000)])
   tab = open_blank_tab()
   kill_and_restart(tab, damaged, "/")
-  expect totals(tab)[0] == "0 of 54 roses" and tab.stored(:local, "career") == damaged
+  expect totals(tab)[0] == "0 of 54 roses" and save_text(tab) == damaged
   sing(tab, "E5")
   if each(false, true) {
     tab.store(:local, "career.unread", none)
@@ -469,7 +378,7 @@ test "a win keeps what another tab saved while this one was frozen" with test_ta
   tab = open_tab("/?scene=1")
   tab.store(:local, "career", save_of([("Duet", 4)]), is_heard: false)
   sing(tab, "E5")
-  expect tab.stored(:local, "career") == save_of([("Duet", 4), ("Warming Up", 1)])
+  expect save_text(tab) == save_of([("Duet", 4), ("Warming Up", 1)])
 }
 
 test "singing it again saves a win that there was no room for" with test_tabs {

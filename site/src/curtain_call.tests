@@ -1,5 +1,6 @@
 import test_tabs { BrowserTab, css, open_tab, role, wait }
-import ./helpers { Silence, sing, surtitle, unsaved }
+import ./helpers { Silence, shown_roses, sing, surtitle, unsaved }
+import ./save_helpers { roses_in_save, save_of, save_text }
 import ./speakers { Speakers }
 
 with test_tabs, Speakers = Silence {}
@@ -8,11 +9,9 @@ const price = "A hint costs the third rose"
 const paid = "Hint taken: two roses at most"
 const cost = "The hint cost you the third rose. Reload to try for it."
 
-fn shown(tab: BrowserTab) -> Text { tab.name_of(css(".review .roses")) }
-
-// What's saved for the only tower that has been won.
-fn kept(tab: BrowserTab) -> Text {
-  (tab.stored(:local, "career") else "").cut_last(':').1 else ""
+// The whole save, when it has just this night of The Provinces.
+fn save_of_night(night: Int, breaths: Int) -> Text {
+  save_of([("The Provinces, Night {night}", breaths)])
 }
 
 test "a night tells the price of a hint all along, and a scene or an encore has none" {
@@ -33,17 +32,20 @@ test "a hint costs the third rose through Start over, until the won night is rel
   sing(tab, "A5")
   tab.click("Start over")
   sing(tab, "A5 E5 B5")
-  expect shown(tab) == "2 of 3 roses" and tab.is_visible(cost) and kept(tab) == "4}}"
+  expect shown_roses(tab) == "2 of 3 roses" and tab.is_visible(cost)
+  expect save_text(tab) == save_of_night(2, breaths: 4)
   expect surtitle(tab) == "The tower is cleared in 3 breaths!"
 
   tab.reload()
   sing(tab, "A5 E5 B5")
-  expect shown(tab) == "3 of 3 roses" and not tab.is_visible(cost) and kept(tab) == "3}}"
+  expect shown_roses(tab) == "3 of 3 roses" and not tab.is_visible(cost)
+  expect save_text(tab) == save_of_night(2, breaths: 3)
 
   tab.reload()
   tab.click("Hint")
   sing(tab, "A5 E5 B5")
-  expect shown(tab) == "2 of 3 roses" and tab.is_visible(cost) and kept(tab) == "3}}"
+  expect shown_roses(tab) == "2 of 3 roses" and tab.is_visible(cost)
+  expect save_text(tab) == save_of_night(2, breaths: 3)
 }
 
 test "a hint's price comes back with the attempt, whenever the hint was heard" {
@@ -61,7 +63,8 @@ test "a hint's price comes back with the attempt, whenever the hint was heard" {
   }
 
   sing(tab, "B5")
-  expect shown(tab) == "2 of 3 roses" and tab.is_visible(cost) and kept(tab) == "4}}"
+  expect shown_roses(tab) == "2 of 3 roses" and tab.is_visible(cost)
+  expect save_text(tab) == save_of_night(2, breaths: 4)
 }
 
 test "a reload with nothing sung lifts the price" {
@@ -72,7 +75,7 @@ test "a reload with nothing sung lifts the price" {
   tab.reload()
   expect tab.is_visible(price)
   sing(tab, "A5 E5 B5")
-  expect shown(tab) == "3 of 3 roses"
+  expect shown_roses(tab) == "3 of 3 roses"
 }
 
 test "a reload that drops her first breath lifts the price too" {
@@ -80,26 +83,26 @@ test "a reload that drops her first breath lifts the price too" {
   for button in ["Hint", "Sing A5"] { tab.click(button) }
   tab.reload()
   sing(tab, "A5 E5 B5")
-  expect shown(tab) == "3 of 3 roses"
+  expect shown_roses(tab) == "3 of 3 roses"
 }
 
 test "a win that Undo brings back has the roses that it earned then" {
   tab = open_tab("/?tour=1&night=3")
   sing(tab, "C5 F5 D5")
   for button in ["Sing it again", "Hint", "Undo"] { tab.click(button) }
-  expect shown(tab) == "3 of 3 roses" and not tab.is_visible(cost)
+  expect shown_roses(tab) == "3 of 3 roses" and not tab.is_visible(cost)
   tab.click("Undo")
   sing(tab, "D5")
-  expect shown(tab) == "2 of 3 roses" and kept(tab) == "3}}"
+  expect shown_roses(tab) == "2 of 3 roses" and save_text(tab) == save_of_night(3, breaths: 3)
   for button in ["Sing it again", "Undo"] { tab.click(button) }
-  expect shown(tab) == "2 of 3 roses" and tab.is_visible(cost)
+  expect shown_roses(tab) == "2 of 3 roses" and tab.is_visible(cost)
 }
 
 test "a hint takes nothing from a win that's over par, and isn't blamed" {
   tab = open_tab("/?tour=1&night=2")
   tab.click("Hint")
   sing(tab, "A5 F5 E5 B5")
-  expect shown(tab) == "2 of 3 roses" and kept(tab) == "4}}"
+  expect shown_roses(tab) == "2 of 3 roses" and save_text(tab) == save_of_night(2, breaths: 4)
   expect tab.texts(css(".review p")) == ["It can be done in 3 breaths."]
 }
 
@@ -110,7 +113,7 @@ test "being told of a dead end is a hint too" {
   expect surtitle(tab).contains("There’s no way from here.")
   tab.click("Undo")
   sing(tab, "A5 E5 B5")
-  expect shown(tab) == "2 of 3 roses"
+  expect shown_roses(tab) == "2 of 3 roses"
 }
 
 test "H costs nothing while it's dead, in the middle of a breath or after a win" {
@@ -121,7 +124,7 @@ test "H costs nothing while it's dead, in the middle of a breath or after a win"
   sing(tab, "E5 B5")
   for key in ["h", "u"] { tab.press(key) }
   sing(tab, "B5")
-  expect shown(tab) == "3 of 3 roses"
+  expect shown_roses(tab) == "3 of 3 roses"
 }
 
 test "a hint follows nobody to the next night, or back to this one" {
@@ -130,11 +133,11 @@ test "a hint follows nobody to the next night, or back to this one" {
   sing(tab, "A5 E5 B5")
   tab.click("Next night")
   sing(tab, "C5 F5 D5")
-  expect shown(tab) == "3 of 3 roses"
+  expect shown_roses(tab) == "3 of 3 roses"
   for button in ["Sing it again", "Hint"] { tab.click(button) }
   tab.back()
   sing(tab, "A5 E5 B5")
-  expect shown(tab) == "3 of 3 roses"
+  expect shown_roses(tab) == "3 of 3 roses"
 }
 
 test "with no room, each scene's curtain call says so, an encore's doesn't, and no notice comes" {
@@ -152,14 +155,14 @@ test "with no room, each scene's curtain call says so, an encore's doesn't, and 
 
   tab.visit("/?encore=7")
   sing(tab, "C5 E5 F5 A5 C6")
-  expect shown(tab) == "3 of 3 roses" and not tab.is_visible(unsaved)
+  expect shown_roses(tab) == "3 of 3 roses" and not tab.is_visible(unsaved)
 }
 
 test "with no room, a curtain call says so only if it shows more roses than are saved" {
   (first, again, is_more) = each(("E5", "E5", false), ("E5", "A5 E5", false), ("A5 E5", "E5", true))
   tab = open_tab("/?scene=1")
   sing(tab, first)
-  before = kept(tab)
+  before = save_text(tab)
   tab.set_storage_full(true)
   tab.click("Sing it again")
   sing(tab, again)
@@ -167,7 +170,7 @@ test "with no room, a curtain call says so only if it shows more roses than are 
   for button in ["Sing it again", "Undo"] { tab.click(button) }
   expect tab.is_visible("Next scene") and tab.is_visible(unsaved) == is_more
   tab.reload()
-  expect kept(tab) == before and before != ""
+  expect save_text(tab) == before and roses_in_save(tab)[0] > 0
 }
 
 type Move = sing_on | finish | hint | undo | start_over | reload
@@ -213,8 +216,12 @@ test "a night's roses agree with a plain model, in drawn sessions" (moves: Moves
 
     best = max(best, roses)
     expect tab.is_visible("Sing it again") == (sung == 3)
-    if sung == 3 { expect shown(tab) == "{roses} of 3 roses" }
+    if sung == 3 { expect shown_roses(tab) == "{roses} of 3 roses" }
     expect tab.is_visible(cost) == (roses == 2) and tab.is_visible(paid) == has_asked
-    expect kept(tab) == ["", "", "4}}", "3}}"][best]
+    expect save_text(tab) == match best {
+      3 => save_of_night(2, breaths: 3)
+      2 => save_of_night(2, breaths: 4)
+      else => none
+    }
   }
 }

@@ -1,5 +1,6 @@
 import test_tabs { css, open_blank_tab, open_tab, role, wait }
-import ./helpers { Silence, make_par, sing, surtitle, tags }
+import ./helpers { Silence, choose_scene, make_par, shown_roses, sing, surtitle, tags }
+import ./save_helpers { save_text }
 import ./solver { shortest_aria }
 import ./speakers { Cue, Speakers }
 
@@ -26,7 +27,7 @@ test "a better result replaces a worse one, but not the other way round" {
   expect tab.is_visible("Polite applause") and tab.is_visible("It can be done in 1 breath.")
   tab.click("Sing it again")
   sing(tab, "A5 E5")
-  expect tab.is_visible("Brava!") and tab.is_visible(role(:img, "2 of 3 roses"))
+  expect tab.is_visible("Brava!") and shown_roses(tab) == "2 of 3 roses"
   tab.click("Sing it again")
   sing(tab, "F5 G5 E5")
 
@@ -47,8 +48,7 @@ test "leaving in the middle of a breath silences her, and leaves the new tower a
   tab = open_tab("/")
   tab.click("Sing E5")
   wait(700ms)
-  tab.click("Program")
-  tab.click(css(".entry", showing: "Out of Reach"))
+  choose_scene(tab, 4)
   wait(10s)
   expect tab.address() == "/?scene=4" and tags(tab) == "B5 A5 C6 F5 C5 D6 E5"
   expect tab.is_disabled("Undo") and Speakers.play.calls.last()?.args.cue == Cue.rest
@@ -121,7 +121,7 @@ test "an encore's address gives a friend the same tower, and the prompter gets t
     wait(10s)
   }
 
-  expect friend.is_visible("Bravissima!") and friend.stored(:local, "career") is none
+  expect friend.is_visible("Bravissima!") and save_text(friend) is none
   friend.click("Encore!")
   expect friend.address() != tab.address() and friend.is_enabled("Hint")
 }

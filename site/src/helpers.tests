@@ -2,6 +2,7 @@
 import test_tabs { BoundingBox, BrowserTab, css, wait }
 import ./glass { Place }
 import ./layout { move_to }
+import ./scenes { scenes }
 import ./solver { shortest_aria }
 import ./speakers { Cue, Speakers }
 import ./tour { Night, Tour }
@@ -27,6 +28,9 @@ pub fn surtitle(tab: BrowserTab) -> Text { tab.texts(css(".surtitle")).join("") 
 
 pub fn staff(tab: BrowserTab) -> Text { tab.name_of(css(".score svg")) }
 
+// The roses in the curtain call, such as "2 of 3 roses".
+pub fn shown_roses(tab: BrowserTab) -> Text { tab.name_of(css(".review .roses")) }
+
 // The glasses, the floor, the staff and the surtitle.
 pub fn position(tab: BrowserTab) -> List<Text> {
   [tags(tab), tally(tab), staff(tab), surtitle(tab)]
@@ -43,6 +47,23 @@ pub fn sing(tab: BrowserTab, notes: Str) {
 // Sings the shortest way to clear a night, from its start.
 pub fn make_par(tab: BrowserTab, tour: Tour, night: Night) {
   for note in shortest_aria(tour.scene(night).tower) else [] { sing(tab, note.label()) }
+}
+
+// Selectors and keys are several times as quick as labels, which matters to the drawn sessions.
+fn open_program(tab: BrowserTab) { tab.click(css("nav [aria-label=Program]")) }
+
+// `number` counts from 1, as an address does.
+pub fn choose_scene(tab: BrowserTab, number: Int) {
+  open_program(tab)
+  tab.click(css("#scene-{number}", showing: scenes[number - 1].title))
+}
+
+// The Program's totals for the scenes, and then for each tour.
+pub fn totals(tab: BrowserTab) -> List<Text> {
+  open_program(tab)
+  shown = tab.texts(css(".part small"))
+  tab.press("escape")
+  shown
 }
 
 pub fn screen(width: Int, height: Int) -> BoundingBox {

@@ -1,5 +1,6 @@
 import test_tabs { css, open_tab, role, wait }
-import ./helpers { Silence, position, surtitle, tags, tally }
+import ./helpers { Silence, choose_scene, position, shown_roses, staff, surtitle, tags, tally }
+import ./save_helpers { save_text }
 import ./speakers { Cue, Speakers }
 
 with test_tabs, Speakers = Silence {}
@@ -13,7 +14,7 @@ test "Undo brings back four good breaths after R is pressed twice" {
   expect tab.is_visible(role(:img, "Sung so far: B5, D5, C5, G5"))
   helpers.sing(tab, "B5 D5")
   expect surtitle(tab) == "The tower is cleared in 6 breaths!"
-  expect tab.is_visible(role(:img, "3 of 3 roses"))
+  expect shown_roses(tab) == "3 of 3 roses"
 }
 
 test "Undo goes back through Start over, and on through the attempt before it" {
@@ -83,8 +84,7 @@ test "Undo never goes back to another tower" {
   tab = open_tab("/?scene=3")
   helpers.sing(tab, "D5")
   tab.click("Start over")
-  tab.click("Program")
-  tab.click(css(".entry", showing: "Out of Reach"))
+  choose_scene(tab, 4)
   expect tab.is_disabled("Undo")
   opening = position(tab)
   tab.press("u")
@@ -131,7 +131,7 @@ test "Undo, Start over and reloads agree with a plain list of earlier positions"
       }
     }
 
-    saved = tab.stored(:local, "career")
+    saved = save_text(tab)
     match turn.move {
       some(:undo) => {
         tab.press("u")
@@ -144,8 +144,7 @@ test "Undo, Start over and reloads agree with a plain list of earlier positions"
       }
       some(:change_tower) => {
         index = 1 - index
-        tab.click("Program")
-        tab.click(css(".entry", showing: scenes[index].title))
+        choose_scene(tab, index + 1)
         notes = []
         earlier = []
       }
@@ -162,11 +161,10 @@ test "Undo, Start over and reloads agree with a plain list of earlier positions"
     expect tags(tab) == now.tower.glasses.map(glass => glass.pitch().label()).join(" ")
     expect tally(tab)
       .ends_with(" {now.tower.in_glasses()} in glasses, {now.tower.floor} on the floor")
-    expect tab.name_of(css(".score svg"))
-      == "Sung so far: {notes.map(note => note.label()).join(", ")}".trim()
+    expect staff(tab) == "Sung so far: {notes.map(note => note.label()).join(", ")}".trim()
     expect tab.is_visible("Sing it again") == now.is_won()
     expect tab.is_disabled("Undo") == earlier.is_empty()
     expect tab.is_disabled("Start over") == notes.is_empty()
-    expect tab.stored(:local, "career") == saved
+    expect save_text(tab) == saved
   }
 }

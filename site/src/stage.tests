@@ -1,6 +1,6 @@
 import random
 import test_tabs { BoundingBox, BrowserTab, css, open_blank_tab, open_tab, wait }
-import ./helpers { Silence, glass_at, is_within, screen, sing, unsaved }
+import ./helpers { Silence, glass_at, is_within, screen, shown_roses, sing, unsaved }
 import ./scenes { scenes }
 import ./speakers { Speakers }
 import ./tour { Tour }
@@ -171,7 +171,7 @@ test "the longest curtain call can be read and pressed, when its roses couldn't 
   tab.set_storage_full(true)
   tab.click("Hint")
   sing(tab, "A5 E5 B5")
-  expect tab.name_of(css(".review .roses")) == "2 of 3 roses"
+  expect shown_roses(tab) == "2 of 3 roses"
   expect tab.texts(css(".review p"))
     == ["The hint cost you the third rose. Reload to try for it.", unsaved]
   expect_curtain_call_fits(tab, "Next night")

@@ -1,5 +1,5 @@
 import test_tabs { css, open_tab, role, wait }
-import ./helpers { Silence, glass_at, sing, surtitle, tags }
+import ./helpers { Silence, choose_scene, glass_at, sing, surtitle, tags }
 import ./note { vocal_range }
 import ./scenes { scenes }
 import ./speakers { Speakers }
@@ -160,7 +160,6 @@ test "a tap's sentence goes at another tap, and at another tower that has the sa
   tab.click("A goblet with 3 of 5 measures rings D5")
   expect surtitle(tab) == "A goblet with 3 of 5 measures rings D5."
   tab.click("The conductor’s flute with 1 of 3 measures rings C6")
-  tab.click("Program")
-  tab.click(css(".entry", showing: "Warming Up"))
+  choose_scene(tab, 1)
   expect surtitle(tab) == scenes[0].advice
 }
