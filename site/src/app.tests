@@ -175,37 +175,6 @@ test "the prompter gives the next note, and says when par has been missed" {
     == "The prompter whispers, “E5 leads to a finish in 3 breaths. For par, you’d have to undo.”"
 }
 
-test "the tallest tower fits a phone, between the surtitle and the keys" {
-  set_time_limit(120s)
-  tab = open_tab("/?scene=17")
-  tab.resize(360, 680)
-  expect not tab.overflows_horizontally(css("html"))
-  above = tab.bounding_box(css(".surtitle"))
-  keys = tab.bounding_box(css(".keyboard"))
-  expect keys.y + keys.height < 680.0
-  for box in tab.bounding_boxes(css(".glass .reach")) {
-    expect box.y >= above.y + above.height and box.y + box.height <= keys.y and box.width >= 40.0
-  }
-}
-
-test "on a sideways phone, the advice doesn't cover the top glass" {
-  set_time_limit(120s)
-  tab = open_tab("/")
-  tab.resize(667, 300)
-  top = tab.bounding_boxes(css(".glass .bowl"))[0]
-  expect not tab.bounding_box(css(".surtitle")).overlaps(top)
-}
-
-test "on a sideways phone, the tally doesn't take a press that's meant for Next scene" {
-  set_time_limit(120s)
-  tab = open_tab("/")
-  tab.resize(667, 300)
-  sing(tab, "E5")
-  tab.point_at("Next scene", 30.0, 26.0)
-  tab.click("Next scene")
-  expect tab.address() == "/?scene=2"
-}
-
 test "the page survives a player who presses anything" {
   set_time_limit(120s)
   open_tab("/?scene=6").run_random_steps(60)

@@ -1,5 +1,5 @@
 // Ways for the page tests to play the game and read the page.
-import test_tabs { BoundingBox, BrowserTab, css, wait }
+import test_tabs { BoundingBox, BrowserTab, css, open_blank_tab, wait }
 import ./glass { Place }
 import ./layout { move_to }
 import ./scenes { scenes }
@@ -66,13 +66,28 @@ pub fn totals(tab: BrowserTab) -> List<Text> {
   shown
 }
 
+pub fn open_at_size(address: Str, width: Int, height: Int, has_touch: Bool = false) -> BrowserTab {
+  tab = open_blank_tab()
+  if has_touch { tab.add_touch_screen() }
+  tab.resize(width, height)
+  tab.visit(address)
+  tab
+}
+
 pub fn screen(width: Int, height: Int) -> BoundingBox {
   BoundingBox { x: 0.0, y: 0.0, width: F64(width), height: F64(height) }
 }
 
+pub fn is_within_width(inner: BoundingBox, outer: BoundingBox) -> Bool {
+  outer.x <= inner.x and inner.x + inner.width <= outer.x + outer.width
+}
+
 pub fn is_within(inner: BoundingBox, outer: BoundingBox) -> Bool {
-  outer.x <= inner.x
-    and inner.x + inner.width <= outer.x + outer.width
+  is_within_width(inner, outer)
     and outer.y <= inner.y
     and inner.y + inner.height <= outer.y + outer.height
+}
+
+pub fn is_above(upper: BoundingBox, lower: BoundingBox) -> Bool {
+  upper.y + upper.height <= lower.y
 }

@@ -1,6 +1,6 @@
 import random
-import test_tabs { BrowserTab, css, open_blank_tab, open_tab, role, wait }
-import ./helpers { Silence, is_within, screen, sing }
+import test_tabs { BrowserTab, css, open_tab, role, wait }
+import ./helpers { Silence, is_within, is_within_width, open_at_size, screen, sing }
 import ./speakers { Speakers }
 
 with test_tabs, Speakers = Silence {}
@@ -85,23 +85,20 @@ test "a night can be reached by the keys, and a tour is one stop for Tab" {
 test "on a phone, every tour's total shows at once, and every night is large enough to press" {
   set_time_limit(2m)
   (width, height) = each((320, 568), (600, 280))
-  tab = open_tab("/?tour=1&night=1")
-  tab.resize(width, height)
+  tab = open_at_size("/?tour=1&night=1", width, height)
   tab.click("Program")
   sheet = tab.bounding_box(role(:dialog))
   expect not tab.overflows_horizontally(role(:dialog))
-  for box in tab.bounding_boxes(role(:tab)) { expect box.y + box.height <= sheet.y + sheet.height }
+  for box in tab.bounding_boxes(role(:tab)) { expect is_within(box, sheet) }
   for box in tab.bounding_boxes(css("[role=tab], .entry")) {
-    expect box.width >= 44.0 and box.height >= 44.0
-    expect sheet.x <= box.x and box.x + box.width <= sheet.x + sheet.width
+    expect box.width >= 44.0 and box.height >= 44.0 and is_within_width(box, sheet)
   }
 }
 
 test "the Program opens with the current scene or night wholly in view" {
   set_time_limit(5m)
   (width, height) = each((320, 568), (844, 340), (600, 280))
-  tab = open_tab("/")
-  tab.resize(width, height)
+  tab = open_at_size("/", width, height)
   for tower in ["tour=3&night=40", "tour=1&night=1", "tour=2&night=50", "scene=9", "scene=18"] {
     tab.visit("/?{tower}")
     for _ in ["the first time", "and again"] {
@@ -109,8 +106,7 @@ test "the Program opens with the current scene or night wholly in view" {
       wait(1s)
       sheet = tab.bounding_box(role(:dialog))
       entry = tab.bounding_box(css("[aria-current='true']"))
-      expect 0.0 <= sheet.y <= entry.y
-      expect entry.y + entry.height <= sheet.y + sheet.height <= F64(height)
+      expect is_within(entry, sheet) and is_within(sheet, screen(width, height))
       tab.press("escape")
     }
   }
@@ -126,9 +122,7 @@ fn expect_in_view(tab: BrowserTab, target: Str, width: Int, height: Int) {
 test "Close is in view with the tower that's on, and takes a tap at the Program's end" {
   set_time_limit(5m)
   (width, height) = each((320, 568), (568, 320), (600, 280), (844, 340))
-  tab = open_blank_tab()
-  tab.add_touch_screen()
-  tab.resize(width, height)
+  tab = open_at_size("/", width, height, has_touch: true)
   for tower in ["scene=18", "tour=3&night=40"] {
     tab.visit("/?{tower}")
     tab.click("Program")
@@ -163,9 +157,7 @@ test "in drawn sessions in a booklet, Close and whatever the keys move to are in
   keys = ["shift+tab", "shift+tab", "tab", "up", "up", "down", "left", "right", "home", "end"]
   focused = css("dialog button:focus")
   var dice = random.new(1)
-  tab = open_blank_tab()
-  if each(false, true) { tab.add_touch_screen() }
-  tab.visit("/?{tower}")
+  tab = open_at_size("/?{tower}", 320, 568, has_touch: each(false, true))
   for (width, height) in [(320, 568), (568, 280), (568 + dice.below(400), 280 + dice.below(240))] {
     tab.resize(width, height)
     tab.click(booklet)

@@ -1,6 +1,9 @@
 import random
-import test_tabs { BoundingBox, BrowserTab, css, open_blank_tab, open_tab, wait }
-import ./helpers { Silence, glass_at, is_within, screen, shown_roses, sing, unsaved }
+import test_tabs { BoundingBox, BrowserTab, css, wait }
+import ./helpers {
+  Silence, glass_at, is_above, is_within, is_within_width, open_at_size, screen, shown_roses, sing,
+  unsaved,
+}
 import ./scenes { scenes }
 import ./speakers { Speakers }
 import ./tour { Tour }
@@ -14,9 +17,7 @@ fn each_screen() -> (Int, Int) {
 
 fn open_on_each_screen() -> BrowserTab {
   (width, height) = each_screen()
-  tab = open_tab("/")
-  tab.resize(width, height)
-  tab
+  open_at_size("/", width, height)
 }
 
 fn expect_glasses_uncovered(tab: BrowserTab) {
@@ -24,6 +25,11 @@ fn expect_glasses_uncovered(tab: BrowserTab) {
   for part in tab.bounding_boxes(css(".glass .bowl, .glass .tag")) {
     expect not covers.any(cover => cover.overlaps(part))
   }
+}
+
+// In the drawing, a tag is 39.5 wide with its outline, and its letter is 19.
+fn expect_letters_at_least(tab: BrowserTab, pixels: F64) {
+  for tag in tab.bounding_boxes(css(".glass .tag")) { expect tag.width / 39.5 * 19.0 >= pixels }
 }
 
 test "nothing covers a glass, in any scene or on any screen" {
@@ -38,11 +44,38 @@ test "nothing covers a glass, in any scene or on any screen" {
   expect_glasses_uncovered(tab)
 }
 
+test "the tallest tower fits a phone, between the surtitle and the keys" {
+  set_time_limit(120s)
+  tab = open_at_size("/?scene=17", 360, 680)
+  expect not tab.overflows_horizontally(css("html"))
+  lines = tab.bounding_box(css(".surtitle"))
+  keys = tab.bounding_box(css(".keyboard"))
+  expect keys.y + keys.height < 680.0
+  for box in tab.bounding_boxes(css(".glass .reach")) {
+    expect is_above(lines, box) and is_above(box, keys) and box.width >= 40.0
+  }
+}
+
+test "on a sideways phone, the advice doesn't cover the top glass" {
+  set_time_limit(120s)
+  tab = open_at_size("/", 667, 300)
+  top = tab.bounding_boxes(css(".glass .bowl"))[0]
+  expect not tab.bounding_box(css(".surtitle")).overlaps(top)
+}
+
+test "on a sideways phone, the tally doesn't take a press that's meant for Next scene" {
+  set_time_limit(120s)
+  tab = open_at_size("/", 667, 300)
+  sing(tab, "E5")
+  tab.point_at("Next scene", 30.0, 26.0)
+  tab.click("Next scene")
+  expect tab.address() == "/?scene=2"
+}
+
 test "a night fits the screen with the price of a hint, and nothing moves when that's paid" {
   set_time_limit(5m)
   (width, height) = each_screen()
-  tab = open_tab("/")
-  tab.resize(width, height)
+  tab = open_at_size("/", width, height)
 
   // These are the longest title, the tallest and widest outlines, and one that's wide at the top.
   for night in ["tour=1&night=50", "tour=3&night=50", "tour=3&night=48"] {
@@ -50,9 +83,8 @@ test "a night fits the screen with the price of a hint, and nothing moves when t
     expect_glasses_uncovered(tab)
     before = tab.bounding_boxes(css(".tower, .moves button"))
     for _ in ["before the hint", "after it"] {
-      price = tab.bounding_box(css("#price"))
       expect not tab.overflows_horizontally(css("#price"))
-      expect price.y + price.height <= F64(height)
+      expect is_within(tab.bounding_box(css("#price")), screen(width, height))
       tab.click("Hint")
     }
 
@@ -63,17 +95,14 @@ test "a night fits the screen with the price of a hint, and nothing moves when t
 test "sideways, the tallest towers' tags can be read, and the page needs no scrolling" {
   set_time_limit(5m)
   (width, height, least) = each((844, 340, 8.0), (600, 280, 6.0), (700, 311, 7.0))
-  tab = open_tab("/")
-  tab.resize(width, height)
+  tab = open_at_size("/", width, height)
   for tower in ["tour=3&night=40", "scene=18"] {
     tab.visit("/?{tower}")
     expect_glasses_uncovered(tab)
-    expect tab.bounding_box(css("main")).height <= F64(height)
+    expect is_within(tab.bounding_box(css("main")), screen(width, height))
     lines = tab.bounding_box(css(".surtitle"))
     for button in tab.bounding_boxes(css("button")) { expect not lines.overlaps(button) }
-
-    // In the drawing, a tag is 39.5 wide with its outline, and its letter is 19.
-    for tag in tab.bounding_boxes(css(".glass .tag")) { expect tag.width / 39.5 * 19.0 >= least }
+    expect_letters_at_least(tab, least)
   }
 }
 
@@ -83,7 +112,7 @@ fn expect_sideways_layout(tab: BrowserTab, width: Int, height: Int) {
   expect not tab.overflows_horizontally(css("html"))
   stage = tab.bounding_box(css(".stage"))
   for part in tab.bounding_boxes(css(".glass .bowl, .glass .tag")) { expect is_within(part, stage) }
-  for tag in tab.bounding_boxes(css(".glass .tag")) { expect tag.width / 39.5 * 19.0 >= 6.0 }
+  expect_letters_at_least(tab, 6.0)
 
   panel = BoundingBox { ..screen(width, height), x: stage.width, width: F64(width) - stage.width }
   controls = tab.bounding_boxes(css(".surtitle, .key, .moves button"))
@@ -96,9 +125,7 @@ fn expect_sideways_layout(tab: BrowserTab, width: Int, height: Int) {
 test "a small phone that's held sideways has the panel, and every glass takes a tap" {
   set_time_limit(5m)
   width = each(568, 599)
-  tab = open_blank_tab()
-  tab.add_touch_screen()
-  tab.resize(width, 320)
+  tab = open_at_size("/", width, 320, has_touch: true)
   for (address, scene) in [("scene=18", scenes[17]), ("tour=3&night=40", Tour.world.scene(40))] {
     tab.visit("/?{address}")
     expect_sideways_layout(tab, width, 320)
@@ -118,8 +145,7 @@ test "a small phone that's held sideways has the panel, and every glass takes a 
 test "every sideways phone from 568 by 280 has the panel, at drawn sizes and towers" {
   set_time_limit(5m)
   var dice = random.new(1)
-  tab = open_blank_tab()
-  if each(false, true) { tab.add_touch_screen() }
+  tab = open_at_size("/", 568, 280, has_touch: each(false, true))
 
   // Most are near the smallest, and the heights have both sides of each change in the styles.
   for height in [280, 310, 311, 319, 320, 375, 520] {
@@ -136,9 +162,8 @@ test "every sideways phone from 568 by 280 has the panel, at drawn sizes and tow
 }
 
 fn expect_curtain_call_fits(tab: BrowserTab, onward: Str) {
-  (stage, review) = (tab.bounding_box(css(".stage")), tab.bounding_box(css(".review")))
-  expect stage.x <= review.x and review.x + review.width <= stage.x + stage.width
-  expect review.y + review.height <= stage.y + stage.height
+  review = tab.bounding_box(css(".review"))
+  expect is_within(review, tab.bounding_box(css(".stage")))
   expect not review.overlaps(tab.bounding_box(css(".surtitle")))
   for button in ["Sing it again", onward] {
     box = tab.bounding_box(button)
@@ -164,10 +189,7 @@ test "every curtain call fits the stage, and its buttons can be pressed from top
 test "the longest curtain call can be read and pressed, when its roses couldn't be saved" {
   set_time_limit(5m)
   (width, height) = each((320, 568), (568, 320), (568, 280), (600, 280))
-  tab = open_blank_tab()
-  if each(false, true) { tab.add_touch_screen() }
-  tab.resize(width, height)
-  tab.visit("/?tour=1&night=2")
+  tab = open_at_size("/?tour=1&night=2", width, height, has_touch: each(false, true))
   tab.set_storage_full(true)
   tab.click("Hint")
   sing(tab, "A5 E5 B5")
@@ -188,8 +210,7 @@ test "the longest curtain call can be read and pressed, when its roses couldn't 
 test "nothing covers the controls after a failed save" {
   set_time_limit(5m)
   (width, height) = each((1280, 800), (390, 664))
-  tab = open_tab("/?scene=1")
-  tab.resize(width, height)
+  tab = open_at_size("/?scene=1", width, height)
   tab.set_storage_full(true)
   sing(tab, "E5")
   for button in ["Next scene", "Turn sound off"] {
@@ -211,12 +232,10 @@ fn expect_room_for_tap(tab: BrowserTab, glass: Str, news: Str) {
   (stage, lines) = (tab.bounding_box(css(".stage")), tab.bounding_box(css(".surtitle")))
   panel = tab.bounding_box(css("footer"))
   if panel.x > stage.x {
-    titles = tab.bounding_box(css("header"))
-    expect panel.x <= lines.x and lines.x + lines.width <= panel.x + panel.width
-    expect titles.y + titles.height <= lines.y and lines.y + lines.height <= panel.y
+    expect is_within_width(lines, panel)
+    expect is_above(tab.bounding_box(css("header")), lines) and is_above(lines, panel)
   } else {
-    expect stage.x <= lines.x and lines.x + lines.width <= stage.x + stage.width
-    expect stage.y <= lines.y and lines.y + lines.height <= tower.y
+    expect is_within(lines, stage) and is_above(lines, tower)
   }
 
   for part in tab.bounding_boxes(css("button, .review")) { expect not lines.overlaps(part) }
