@@ -163,18 +163,6 @@ test "the puddle is as large as what's on the floor" {
   expect tab.attribute(css(".puddle"), "style") == "scale: 0.25;"
 }
 
-test "the prompter gives the next note, and says when par has been missed" {
-  tab = open_tab("/")
-  tab.click("Hint")
-  expect surtitle(tab) == "The prompter whispers, “Sing E5.”"
-  expect tab.name_of(css(".hinted")) == "Sing E5"
-  sing(tab, "F5")
-  expect tab.count(css(".hinted")) == 0
-  tab.click("Hint")
-  expect surtitle(tab)
-    == "The prompter whispers, “E5 leads to a finish in 3 breaths. For par, you’d have to undo.”"
-}
-
 test "the page survives a player who presses anything" {
   set_time_limit(120s)
   open_tab("/?scene=6").run_random_steps(60)

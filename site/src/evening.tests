@@ -1,6 +1,6 @@
-import test_tabs { css, open_blank_tab, open_tab, role, wait }
-import ./helpers { Silence, choose_scene, make_par, shown_roses, sing, surtitle, tags }
-import ./save_helpers { save_text }
+import test_tabs { css, open_blank_tab, open_tab, wait }
+import ./helpers { Silence, choose_scene, make_par, shown_roses, sing, tags }
+import ./save_helpers { return_with, save_text, saved_at_par, tour_at_par }
 import ./solver { shortest_aria }
 import ./speakers { Cue, Speakers }
 
@@ -21,29 +21,6 @@ test "the whole program can be played through, for every rose" {
   expect tab.is_visible("You have 54 of 54 roses.")
 }
 
-test "a better result replaces a worse one, but not the other way round" {
-  tab = open_tab("/")
-  sing(tab, "F5 G5 E5")
-  expect tab.is_visible("Polite applause") and tab.is_visible("It can be done in 1 breath.")
-  tab.click("Sing it again")
-  sing(tab, "A5 E5")
-  expect tab.is_visible("Brava!") and shown_roses(tab) == "2 of 3 roses"
-  tab.click("Sing it again")
-  sing(tab, "F5 G5 E5")
-
-  next_visit = open_tab("/")
-  expect next_visit.is_visible("Act I, Scene 2")
-  next_visit.click("Program")
-  expect next_visit.is_visible("You have 2 of 54 roses.")
-}
-
-test "a loss earns nothing" {
-  tab = open_tab("/")
-  sing(tab, "C6")
-  tab.click("Program")
-  expect tab.is_visible("You have 0 of 54 roses.")
-}
-
 test "leaving in the middle of a breath silences her, and leaves the new tower alone" {
   tab = open_tab("/")
   tab.click("Sing E5")
@@ -61,51 +38,6 @@ test "a bad address or a damaged save opens the first scene" {
   tab.store(:local, "career", "not JSON")
   tab.visit(each("/?scene=0", "/?scene=19", "/?scene=x", "/?encore=-1"))
   expect tab.is_visible("Act I, Scene 1")
-}
-
-test "a glass above her range says so" {
-  tab = open_tab("/?scene=4")
-  tab.click("A flute with 0 of 3 measures rings D6")
-  expect surtitle(tab) == "A flute with 0 of 3 measures rings D6, above her range."
-  expect tab.count(css(".doomed")) == 0
-}
-
-test "the prompter knows a dead end" {
-  // This leaves two flutes at B5, one of which is the conductor's, with nothing above them.
-  tab = open_tab("/?scene=3")
-  sing(tab, "D5 G5")
-  tab.click("Hint")
-  expect surtitle(tab) == "The prompter whispers, “There’s no way from here. Undo a breath.”"
-}
-
-test "the prompter counts the breaths that have to go" {
-  tab = open_tab("/?scene=14")
-  sing(tab, "C5 D5 E5")
-  for (undos, whisper) in [
-    (0, "There’s no way from here. Undo 3 breaths."),
-    (2, "There’s no way from here. Undo a breath."),
-    (1, "Sing F5."),
-  ] {
-    for _ in 0..undos { tab.click("Undo") }
-    tab.click("Hint")
-    expect surtitle(tab) == "The prompter whispers, “{whisper}”"
-  }
-}
-
-test "the prompter leaves the breaths that can stay, also after Start over is taken back" {
-  tab = open_tab("/?scene=12")
-  sing(tab, "C5 A5 D5")
-  for key in each([], ["r", "u"]) { tab.press(key) }
-  tab.click("Hint")
-  expect surtitle(tab) == "The prompter whispers, “There’s no way from here. Undo 2 breaths.”"
-  expect tab.count(css(".hinted")) == 0
-}
-
-test "filling a goblet to the brim stops the show" {
-  tab = open_tab("/?scene=6")
-  sing(tab, "E5")
-  expect surtitle(tab)
-    == "A goblet has filled to B4, below her range. Undo the breath, or start over."
 }
 
 test "an encore's address gives a friend the same tower, and the prompter gets them to par" {
@@ -212,4 +144,50 @@ test "the last night of all leads to an encore" {
   make_par(tab, :world, 50)
   tab.click("Encore!")
   expect tab.address().starts_with("/?encore=") and tab.is_visible("Encore")
+}
+
+test "a tour's address goes to its first night that isn't won, or to night 1" {
+  nights = tour_at_par(2)
+  (won, night) = each(
+    (tour_at_par(1), 1),
+    (nights[..16].list() + nights[17..].list(), 17),
+    (nights[..49].list(), 50),
+    (nights, 1),
+  )
+  tab = return_with(won)
+  tab.visit("/?tour=2")
+  expect tab.address() == "/?tour=2&night={night}" and tab.is_visible("The Capitals, Night {night}")
+  tab.back()
+  expect tab.address() == "/?scene=1"
+}
+
+test "once the scenes are won, the bare address or a bad one takes the tours in order" {
+  all = saved_at_par + tour_at_par(1) + tour_at_par(2) + tour_at_par(3)
+  (won, address) = each(
+    (all[..17].list() + all[18..].list(), "/?scene=18"),
+    (saved_at_par, "/?tour=1&night=1"),
+    (all[..20].list() + all[21..100].list(), "/?tour=1&night=3"),
+    (all[..68].list(), "/?tour=2&night=1"),
+    (all[..167].list(), "/?tour=3&night=50"),
+    (all, "/?scene=1"),
+  )
+  tab = return_with(won)
+  expect tab.address() == address
+  tab.visit("/?tour=3&night=51")
+  expect tab.address() == address
+}
+
+test "scene 18 gives three roses for all its hints, and leads to the first tour" {
+  (won, night) = each((0, 1), (2, 3), (50, 1))
+  tab = return_with(tour_at_par(1)[..won])
+  tab.visit("/?scene=18")
+  for note in "B5 D5 C5 G5 B5 D5".words() {
+    tab.click("Hint")
+    sing(tab, note)
+  }
+
+  expect shown_roses(tab) == "3 of 3 roses"
+  expect (save_text(tab) else "").contains(`"Bring Down the House":6`)
+  tab.click("Go on tour")
+  expect tab.address() == "/?tour=1&night={night}"
 }

@@ -163,3 +163,17 @@ test "a tap's sentence goes at another tap, and at another tower that has the sa
   choose_scene(tab, 1)
   expect surtitle(tab) == scenes[0].advice
 }
+
+test "a glass above her range says so" {
+  tab = open_tab("/?scene=4")
+  tab.click("A flute with 0 of 3 measures rings D6")
+  expect surtitle(tab) == "A flute with 0 of 3 measures rings D6, above her range."
+  expect tab.count(css(".doomed")) == 0
+}
+
+test "filling a goblet to the brim stops the show" {
+  tab = open_tab("/?scene=6")
+  sing(tab, "E5")
+  expect surtitle(tab)
+    == "A goblet has filled to B4, below her range. Undo the breath, or start over."
+}

@@ -6,11 +6,11 @@ import ./performance { Performance }
 import ./scenes { scenes }
 import ./tower { Tower }
 
-// The ticket's table.
-table promised(tour: Tour) -> (Int, Int, Int, Int) {
-  :provinces => (8, 11, 3, 3)
-  :capitals  => (12, 16, 4, 4)
-  :world     => (17, 21, 5, 5)
+// What README.md promises of each tour's nights. `waves` is the least that the longest breath has.
+table Promise | tour: Tour | fewest_glasses: Int | most_glasses: Int | par: Int | waves: Int {
+  provinces   | :provinces | 8                   | 11                | 3        | 3
+  capitals    | :capitals  | 12                  | 16                | 4        | 4
+  world       | :world     | 17                  | 21                | 5        | 5
 }
 
 fn towers(tour: Tour) -> List<Tower> { List.filled_by(50, i => tour.scene(i + 1).tower) }
@@ -37,23 +37,23 @@ fn wins_within(performance: Performance, breaths: Int) -> List<List<Int>> {
 
 test "just one sequence makes a night's par, none is shorter, and it has the promised chains" {
   set_time_limit(2m)
-  tour = each(Tour.provinces, :capitals, :world)
-  (_, _, par, longest) = promised(tour)
+  promised = each(Promise.provinces, :capitals, :world)
+  par = promised.par
   for night in 1..=50 {
-    scene = tour.scene(night)
+    scene = promised.tour.scene(night)
     wins = wins_within(Performance(scene.tower), par)
     expect scene.par == par and wins.size == 1 and wins[0].size == par
-    expect wins[0].any(waves => waves >= longest) and wins[0].sum() >= 2 * par
+    expect wins[0].any(waves => waves >= promised.waves) and wins[0].sum() >= 2 * par
   }
 }
 
 test "a night has its tour's number of glasses, and is no taller or wider than scene 18" {
-  tour = each(Tour.provinces, :capitals, :world)
-  (fewest, most, _, _) = promised(tour)
-  expect pictures[Int(tour)].size == 50
-  for tower in towers(tour) {
+  promised = each(Promise.provinces, :capitals, :world)
+  expect pictures[Int(promised.tour)].size == 50
+  for tower in towers(promised.tour) {
     glasses = tower.glasses
-    expect fewest <= glasses.size <= most and glasses.count(glass => glass.is_conductors) == 1
+    expect promised.fewest_glasses <= glasses.size <= promised.most_glasses
+    expect glasses.count(glass => glass.is_conductors) == 1
     expect glasses.all(glass => 0 <= glass.place.row <= 5 and 0 <= glass.place.column <= 10)
     expect Set.of(glasses.map(glass => (glass.place.row + glass.place.column) % 2)).size == 1
   }
