@@ -1,14 +1,15 @@
 #!/usr/bin/env node
-// Kills the browser soon after a win, and starts it again on the same profile.
+// Tries the backup of the roses. It kills the browser soon after a win and starts it again on the
+// same profile, and plays in a browser that refuses to keep a backup.
 import assert from "node:assert/strict";
 import { test } from "node:test";
 import { setTimeout as pause } from "node:timers/promises";
 import { launch } from "./chromium.mjs";
 import { asTab } from "./tab.mjs";
 
-function withBrowser(title, steps) {
+function withBrowser(title, steps, preamble = "") {
   test(title, async (context) => {
-    const chromium = await launch(process.env.SITE);
+    const chromium = await launch(process.env.SITE, preamble);
     context.after(() => chromium.close());
     await steps(async (address) => asTab(await chromium.open(address)), chromium.killAndRestart);
   });
@@ -59,3 +60,34 @@ withBrowser("an earlier version's roses outlast a kill, beside a new win", async
   await expectTotals(again, [9, 0, 2, 0]);
   await again.until("location.search", "?scene=4");
 });
+
+withBrowser("a hinted win outlasts a kill with two roses, and the price is lifted", async (open, killAndRestart) => {
+  const tab = await open("/?tour=1&night=2");
+  await tab.expectText("#price", "A hint costs the third rose");
+  await tab.evaluate(`document.querySelector("[aria-describedby=price]").click()`);
+  await tab.sing("A5 E5 B5");
+  await pause(2000);
+  await killAndRestart();
+  const again = await open("/?tour=1&night=2");
+  await expectTotals(again, [0, 2, 0, 0]);
+  await again.expectText("#price", "A hint costs the third rose");
+});
+
+// This runs in the tab, before the page does.
+function refuseIndexedDB() {
+  Object.defineProperty(window, "indexedDB", {
+    get() {
+      throw new DOMException("Access is denied", "SecurityError");
+    },
+  });
+}
+
+withBrowser("with the backup refused, a win is still saved, without complaint", async (open) => {
+  const tab = await open("/?scene=1");
+  await tab.sing("E5");
+  await tab.until(`document.querySelector(".review .roses").ariaLabel`, "3 of 3 roses");
+  assert.doesNotMatch(await tab.evaluate("document.body.innerText"), /couldn.t|wrong/i);
+  const again = await open("/");
+  await again.until("location.search", "?scene=2");
+  await expectTotals(again, [3, 0, 0, 0]);
+}, `(${refuseIndexedDB})()`);

@@ -1,5 +1,5 @@
 import random
-import test_tabs { open_blank_tab, wait }
+import test_tabs { open_blank_tab, open_tab, wait }
 import ./helpers { Silence, sing, totals }
 import ./save_helpers {
   Win, kill_and_restart, play, return_with, roses_in_save, save_of, save_text, saved_at_par,
@@ -59,6 +59,16 @@ test "a damaged save counts as no roses, and a win sets it aside, even through a
   }
 
   expect roses_in_save(tab) == [3, 0, 0] and tab.stored(:local, "career.unread") == damaged
+}
+
+test "a backup that's written out by hand opens, and a win is added in the same form" {
+  tab = open_tab("/?scene=5")
+  tab.store_file("career", save_of([("Duet", 4), ("The World, Night 9", 6)]))
+  kill_and_restart(tab, none, "/")
+  expect totals(tab) == ["3 of 54 roses", "0 of 150 roses", "0 of 150 roses", "2 of 150 roses"]
+  sing(tab, "E5")
+  expect tab.stored_file("career")?.text()
+    == save_of([("Duet", 4), ("The World, Night 9", 6), ("Warming Up", 1)])
 }
 
 test "a damaged backup takes no roses, and is made again" {

@@ -1,5 +1,5 @@
 import test_tabs { BrowserTab, css, open_tab, role, wait }
-import ./helpers { Silence, shown_roses, sing, surtitle, unsaved }
+import ./helpers { Silence, shown_roses, sing, surtitle, totals, unsaved }
 import ./save_helpers { roses_in_save, save_of, save_text }
 import ./speakers { Speakers }
 
@@ -104,6 +104,26 @@ test "a hint takes nothing from a win that's over par, and isn't blamed" {
   sing(tab, "A5 F5 E5 B5")
   expect shown_roses(tab) == "2 of 3 roses" and save_text(tab) == save_of_night(2, breaths: 4)
   expect tab.texts(css(".review p")) == ["It can be done in 3 breaths."]
+}
+
+test "a hint isn't blamed for a win that earns one rose" {
+  tab = open_tab("/?tour=1&night=1")
+  tab.click("Hint")
+  sing(tab, "F5 A5 G5 B5 C6")
+  expect shown_roses(tab) == "1 of 3 roses" and tab.is_visible("Polite applause")
+  expect tab.texts(css(".review p")) == ["It can be done in 3 breaths."]
+  expect totals(tab)[1] == "1 of 150 roses"
+}
+
+test "choosing the night that's on only closes the Program, so the price stays" {
+  tab = open_tab("/?tour=1&night=2")
+  tab.click("Hint")
+  sing(tab, "A5")
+  for button in ["Program", "Night 2, 0 of 3 roses"] { tab.click(button) }
+  expect not tab.is_visible(role(:dialog))
+  expect tab.is_visible("1 breath · par 3") and tab.is_visible(paid)
+  sing(tab, "E5 B5")
+  expect shown_roses(tab) == "2 of 3 roses"
 }
 
 test "being told of a dead end is a hint too" {

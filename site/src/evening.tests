@@ -1,5 +1,5 @@
 import test_tabs { css, open_blank_tab, open_tab, wait }
-import ./helpers { Silence, choose_scene, make_par, shown_roses, sing, tags }
+import ./helpers { Silence, choose_scene, make_par, shown_roses, sing, tags, totals }
 import ./save_helpers { return_with, save_text, saved_at_par, tour_at_par }
 import ./solver { shortest_aria }
 import ./speakers { Cue, Speakers }
@@ -62,6 +62,16 @@ test "an encore's address that was shared long ago still opens the same tower" {
   tab = open_tab("/?encore=7")
   expect tab.is_visible("No. 7") and tab.is_visible("0 breaths · par 5")
   expect tags(tab) == "E5 C6 F5 E5 F5 F5 F5 A5 C6 C5 G5 B5"
+}
+
+test "the highest encore can be won, for roses that aren't kept, and there's none beyond it" {
+  tab = open_tab("/?encore=4294967295")
+  expect tab.is_visible("No. 4294967295")
+  sing(tab, "D5 E5 A5 B5")
+  expect shown_roses(tab) == "3 of 3 roses"
+  expect totals(tab) == ["0 of 54 roses", "0 of 150 roses", "0 of 150 roses", "0 of 150 roses"]
+  tab.visit("/?encore=4294967296")
+  expect tab.address() == "/?scene=1"
 }
 
 test "a new encore is the one that's drawn, unless that one is already on" {

@@ -47,3 +47,12 @@ test "the prompter leaves the breaths that can stay, also after Start over is ta
   expect surtitle(tab) == "The prompter whispers, “There’s no way from here. Undo 2 breaths.”"
   expect tab.count(css(".hinted")) == 0
 }
+
+test "with nothing sung, R ends a hint and adds no step to undo" {
+  tab = open_tab("/?scene=1")
+  advice = surtitle(tab)
+  tab.click("Hint")
+  expect tab.name_of(css(".hinted")) == "Sing E5" and surtitle(tab) != advice
+  tab.press("r")
+  expect surtitle(tab) == advice and tab.count(css(".hinted")) == 0 and tab.is_disabled("Undo")
+}

@@ -146,6 +146,20 @@ test "singing it again saves a win that there was no room for" {
   }
 }
 
+test "another tab's win saves one that there was no room for, with nothing done in its tab" {
+  first = open_tab("/?scene=1")
+  first.set_storage_full(true)
+  sing(first, "E5")
+  expect first.is_visible(unsaved)
+  first.set_storage_full(false)
+  second = open_tab("/?scene=2")
+  sing(second, "B5 D5")
+  expect first.is_visible("Bravissima!") and not first.is_visible(unsaved)
+  expect totals(second)[0] == "6 of 54 roses"
+  first.reload()
+  expect totals(first)[0] == "6 of 54 roses"
+}
+
 test "a tab goes on saving after a failed save and another tab's win" {
   first = open_tab("/?scene=1")
   first.set_storage_full(true)

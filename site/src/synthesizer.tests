@@ -1,4 +1,5 @@
-import test_tabs { open_blank_tab, open_tab }
+import random
+import test_tabs { css, open_blank_tab, open_tab }
 import ./helpers
 
 test "a real browser accepts every sound" with test_tabs {
@@ -33,4 +34,24 @@ test "a tab whose switch couldn't be saved still follows another tab's" with tes
   first.set_storage_full(false)
   second.click("Turn sound off")
   expect first.is_visible("Turn sound on")
+}
+
+// A switch that isn't saved works in its own tab, until the saved one changes.
+test "two tabs' switches agree with a plain model, with and without room, in drawn sessions"
+    with test_tabs {
+  set_time_limit(2m)
+  var dice = random.new(each(0..6))
+  tabs = [open_tab("/"), open_tab("/")]
+  var switches = [true, true], saved = true
+  tabs[0].store(:local, "sound", "true")
+  for _ in 0..12 {
+    (player, has_room) = (dice.below(2), dice.below(2) == 0)
+    for tab in tabs { tab.set_storage_full(not has_room) }
+    tabs[player].click(css("nav [data-tip]"))
+    wanted = not switches[player]
+    switches[player] = wanted
+    if has_room and wanted != saved { (saved, switches) = (wanted, [wanted, wanted]) }
+    expect tabs[0].stored(:local, "sound") == "{saved}"
+    for i, tab in tabs { expect tab.is_visible("Turn sound off") == switches[i] }
+  }
 }
