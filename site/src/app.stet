@@ -2,14 +2,15 @@
 import icons { Icon }
 import widgets/tooltips
 import ./bookmark
-import ./career
 import ./commands
 import ./evening
 import ./help { Help }
 import ./keyboard { Keyboard }
 import ./program { Program }
+import ./save
 import ./score { Score }
 import ./show
+import ./sound_switch
 import ./speakers { Speakers }
 import ./stage { Stage }
 import ./surtitles { Surtitle }
@@ -18,13 +19,7 @@ import ./synthesizer { Synthesizer }
 with Speakers = Synthesizer {}
 
 // Nothing but the roses, the sound switch and the tab's bookmark can change what's saved.
-claim never uses Storage.set except [
-  career.save_wins,
-  career.back_up,
-  synthesizer.toggle,
-  synthesizer.follow_other_tab,
-  bookmark.save,
-]
+claim never uses Storage.set except [save.write, save.back_up, sound_switch.toggle, bookmark.save]
 
 type Booklet = program | help
 
@@ -53,7 +48,7 @@ view Page() {
 }
 
 view Menu() {
-  live sound_label = if synthesizer.is_on { "Turn sound off" } else { "Turn sound on" }
+  live sound_label = if sound_switch.is_on { "Turn sound off" } else { "Turn sound on" }
 
   <nav>
     <button class="ghost" aria-label="Program" on.click={@booklet = :program}>
@@ -66,9 +61,9 @@ view Menu() {
       class="ghost"
       aria-label={@sound_label}
       data-tip={@sound_label}
-      on.click={synthesizer.toggle()}
+      on.click={sound_switch.toggle()}
     >
-      <Icon name={if synthesizer.is_on { icons.volume_2 } else { icons.volume_x }}/>
+      <Icon name={if sound_switch.is_on { icons.volume_2 } else { icons.volume_x }}/>
     </button>
   </nav>
 }

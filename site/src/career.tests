@@ -1,6 +1,7 @@
 import test_tabs { css, open_tab }
 import ./helpers { Silence, shown_roses, sing, totals }
 import ./save_helpers { return_with, save_of, save_text, saved_at_par, tour_at_par }
+import ./scenes { scenes }
 import ./speakers { Speakers }
 import ./tour { Tour }
 

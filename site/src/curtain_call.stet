@@ -1,8 +1,8 @@
 // What the audience makes of a cleared tower.
 import ./billing { Billing }
-import ./career
 import ./evening
 import ./roses { Rose, Roses }
+import ./save
 import ./show
 
 table acclaim(roses: Int) -> Str {
@@ -21,7 +21,7 @@ table onward_label(billing: Billing, has_next: Bool) -> Str {
 pub view CurtainCall() {
   live breaths = show.performance.aria.size
   live earned = show.scene.roses_for(show.scene.breaths_counted(show.performance))
-  live is_unsaved = career.is_unsaved(show.scene, @earned)
+  live is_unsaved = save.is_unsaved(show.scene, @earned)
 
   // A win that Undo brings back has no wave. It mustn't take the focus, or the next press that's
   // meant for Undo would leave the tower.

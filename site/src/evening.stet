@@ -1,7 +1,7 @@
 // Moves from one tower to another. The address says which is on, so Back and links both work.
 import router
 import ./billing { Billing, encore_draws }
-import ./career
+import ./save
 import ./scenes { scenes }
 import ./show
 import ./tour { Tour, nights_per_tour }
@@ -20,14 +20,14 @@ task follow_address {
   show.open(billing.staged())
 }
 
-// Goes to the first tower that isn't won, in this tour or anywhere. That can change a moment after
-// the page opens, if a crash had taken roses.
+// Goes to the first tower that isn't won, in this tour or anywhere. It goes at once, and looks
+// again when the backup has been read, in case a kill had taken roses.
 action lead_on(tour: Tour?) {
   restart if running
 
   first_choice = next_to_win(tour)
   router.replace(address(first_choice))
-  await career.recover()
+  await until save.has_tried_backup
   choice = next_to_win(tour)
   if choice != first_choice and @now_playing == first_choice and not show.has_sung {
     router.replace(address(choice))
@@ -51,7 +51,7 @@ fn whole_tour() -> Tour? {
 }
 
 fn first_uncleared() -> Billing {
-  if scenes.find_where(scene => career.roses(scene) == 0) is some(index) { return :scene(index) }
+  if scenes.find_where(scene => save.roses(scene) == 0) is some(index) { return :scene(index) }
   for tour in Tour.all {
     if first_uncleared_night(tour) is some(night) { return night }
   }
@@ -61,7 +61,7 @@ fn first_uncleared() -> Billing {
 
 fn first_uncleared_night(tour: Tour) -> Billing? {
   for night in 1..=nights_per_tour {
-    if career.roses(tour.scene(night)) == 0 { return :night(tour, night) }
+    if save.roses(tour.scene(night)) == 0 { return :night(tour, night) }
   }
 
   none

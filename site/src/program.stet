@@ -2,9 +2,9 @@
 import widgets/dialog
 import widgets/tabs
 import ./billing { Billing, SceneIndex, acts, scenes_per_act }
-import ./career
 import ./evening
 import ./roses { Roses }
+import ./save
 import ./scenes { scenes }
 import ./tour { Night, Tour, nights_per_tour }
 
@@ -66,18 +66,18 @@ view PartLabel(part: Part) {
     match part {
       :scenes => {
         "The Scenes "
-        <small>"{career.total_roses} of {scenes.size * 3} roses"</small>
+        <small>"{save.scene_roses} of {scenes.size * 3} roses"</small>
       }
       :tour(tour) => {
         "{tour.title} "
-        <small>"{career.tour_roses(tour)} of {nights_per_tour * 3} roses"</small>
+        <small>"{save.tour_roses(tour)} of {nights_per_tour * 3} roses"</small>
       }
     }
   </span>
 }
 
 view Acts(on.choose: Billing) {
-  <p class="muted">"You have {career.total_roses} of {scenes.size * 3} roses."</p>
+  <p class="muted">"You have {save.scene_roses} of {scenes.size * 3} roses."</p>
   <div class="acts">
     for number, act in acts key number {
       <div>
@@ -99,7 +99,7 @@ view Entry(index: SceneIndex, on.choose) {
   >
     <span class="muted">"{index % scenes_per_act + 1}"</span>
     <span class="title">{scenes[index].title}</span>
-    <Roses count={career.roses(scenes[index])}/>
+    <Roses count={save.roses(scenes[index])}/>
   </button>
 }
 
@@ -132,7 +132,7 @@ view Nights(tour: Tour, on.choose: Billing) {
   </p>
   <div class="nights" role="toolbar" aria-label="Nights" on.keydown={move_cursor(event)}>
     for night in 1..=nights_per_tour {
-      roses = career.roses(tour.scene(night))
+      roses = save.roses(tour.scene(night))
       <button
         id="night-{night}"
         class="plain entry"

@@ -1,10 +1,10 @@
 // The state of the game, and the moves that change it.
 import extra/undo
 import ./bookmark { Bookmark }
-import ./career
 import ./glass { Glass, Place }
 import ./note { Note, vocal_range }
 import ./performance { Performance }
+import ./save
 import ./scenes { Scene, scenes }
 import ./solver { Hint }
 import ./speakers { Speakers }
@@ -134,7 +134,7 @@ action hold(note: Note) {
     // A win is saved as its last glass bursts, since the player may leave before the drink lands.
     var landed = @performance
     landed.sustain()
-    career.record(@scene, landed)
+    save.record(@scene, landed)
 
     await sleep(pour_time)
     @performance = landed

@@ -1,7 +1,7 @@
 // Every sound in the game, made with Web Audio.
 import browser
-import storage
 import ./hall { Envelope, Hall, chance }
+import ./sound_switch
 import ./speakers { Cue, Speakers }
 
 // The strength of each harmonic in a sung "ah", after a first entry that Web Audio ignores.
@@ -16,25 +16,13 @@ var voice: Voice? = none
 // What she's singing, even while the sound is off.
 var sung_hertz: F64? = none
 
-live sound_setting = storage.slot("sound", true, shows_notice: false)
-pub live is_on = @sound_setting.value
-
-// A slot whose save has failed stops hearing other tabs, so this one listens for it.
-live saved_setting = storage.slot("sound", true, on.outside_change: follow_other_tab())
-
-pub fn toggle() { @sound_setting.set(not @is_on) }
-
-pub fn follow_other_tab() {
-  if @sound_setting.has_failed { @sound_setting.set(@saved_setting.value) }
-}
-
-// This is a task, and not part of `toggle`, because another tab can change the setting too.
+// This is a task, and not part of the switch's `toggle`, because another tab can turn it too.
 task follow_switch {
-  restart on @is_on
+  restart on sound_switch.is_on
 
   // Cuing her note again stops it or starts it, whichever the switch now asks for.
   if @sung_hertz is some(hertz) { perform(:voice(hertz)) }
-  if @opened_hall is some(hall) { hall.set_audible(@is_on) }
+  if @opened_hall is some(hall) { hall.set_audible(sound_switch.is_on) }
 }
 
 pub data Synthesizer {}
@@ -49,7 +37,7 @@ fn perform(cue: Cue) {
     @sung_hertz = if cue is :voice(hertz) { hertz } else { none }
   }
 
-  if cue is :rest or not @is_on { return }
+  if cue is :rest or not sound_switch.is_on { return }
   if @opened_hall is none and window.supports("AudioContext") { @opened_hall = Hall() }
   hall = @opened_hall else return
   if cue is :voice(hertz) { @voice = sing(hall, hertz) }
