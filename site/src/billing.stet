@@ -1,6 +1,7 @@
 // Which tower is on the stage, and what comes after it.
 import ./encore
-import ./scenes { Scene, scenes }
+import ./puzzle { Puzzle }
+import ./scenes { scenes }
 import ./tour { Night, Tour, nights_per_tour }
 
 pub const acts: List<Text> = ["Act I", "Act II", "Act III"]
@@ -30,10 +31,10 @@ pub fn Billing.heading(self) -> Text {
   }
 }
 
-pub fn Billing.staged(self) -> Scene {
+pub fn Billing.staged(self) -> Puzzle {
   match self {
     :scene(index) => scenes[index]
-    :night(tour, night) => tour.scene(night)
+    :night(tour, night) => tour.puzzle(night)
     :encore(number) => encore.compose(number)
   }
 }

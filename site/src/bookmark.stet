@@ -2,19 +2,19 @@
 import json { Json }
 import ./note { Note, vocal_range }
 import ./performance { Performance }
-import ./scenes { Scene }
+import ./puzzle { Puzzle }
 
 // `title` is that of the scene, the night or the encore, and `notes` are the breaths that are over.
 pub data Bookmark { title: Text, notes: List<Note>, has_heard_hint: Bool }
 pub Bookmark is Json
 
-pub fn Bookmark.new(scene: Scene, performance: Performance, has_heard_hint: Bool) -> Bookmark {
+pub fn Bookmark.new(puzzle: Puzzle, performance: Performance, has_heard_hint: Bool) -> Bookmark {
   // Every breath that's over is kept, and one that she's in the middle of isn't.
   claim result.notes == performance.aria.map(breath => breath.note)
-  claim result.title == scene.title and result.has_heard_hint == has_heard_hint
+  claim result.title == puzzle.title and result.has_heard_hint == has_heard_hint
 
   notes = performance.aria.map(breath => breath.note)
-  Bookmark { title: scene.title, notes, has_heard_hint }
+  Bookmark { title: puzzle.title, notes, has_heard_hint }
 }
 
 // An attempt that's under way. `earlier` has the position before each of its breaths.
@@ -36,12 +36,12 @@ spec fn position_after(opening: Performance, notes: [Note]) -> Performance? {
 
 // Returns none if the tower should open afresh. Positions are sung again rather than kept, so that
 // no bookmark can give one that the rules don't lead to.
-pub fn Bookmark.resume(self, scene: Scene) -> Attempt? {
-  spec opening = Performance(scene.tower)
+pub fn Bookmark.resume(self, puzzle: Puzzle) -> Attempt? {
+  spec opening = Performance(puzzle.tower)
 
   // An attempt comes back just when it's this tower's, and is begun, possible and not yet won.
   claim (result is not none)
-    == (@title == scene.title
+    == (@title == puzzle.title
       and @notes.size > 0
       and position_after(opening, @notes) is some(position)
       and not position.is_won())
@@ -60,8 +60,8 @@ pub fn Bookmark.resume(self, scene: Scene) -> Attempt? {
       and attempt.has_heard_hint == @has_heard_hint
   }
 
-  if @title != scene.title or @notes.is_empty() { return none }
-  var earlier = List<Performance>(), now = Performance(scene.tower)
+  if @title != puzzle.title or @notes.is_empty() { return none }
+  var earlier = List<Performance>(), now = Performance(puzzle.tower)
   for note in @notes {
     earlier.push(now)
     now = try after_breath(now, note)

@@ -20,8 +20,8 @@ table onward_label(billing: Billing, has_next: Bool) -> Str {
 
 pub view CurtainCall() {
   live breaths = show.performance.aria.size
-  live earned = show.scene.roses_for(show.scene.breaths_counted(show.performance))
-  live is_unsaved = save.is_unsaved(show.scene, @earned)
+  live earned = show.puzzle.roses_for(show.puzzle.breaths_counted(show.performance))
+  live is_unsaved = save.is_unsaved(show.puzzle, @earned)
 
   // A win that Undo brings back has no wave. It mustn't take the focus, or the next press that's
   // meant for Undo would leave the tower.
@@ -43,12 +43,12 @@ pub view CurtainCall() {
       <Roses count={@earned}/>
       <h2>{acclaim(@earned)}</h2>
       <p>
-        if @earned < show.scene.roses_for(@breaths) {
+        if @earned < show.puzzle.roses_for(@breaths) {
           "The hint cost you the third rose. Reload to try for it."
-        } else if @breaths == show.scene.par {
+        } else if @breaths == show.puzzle.par {
           "Nobody could do it in fewer breaths."
         } else {
-          "It can be done in {show.scene.par.with_noun("breath", "breaths")}."
+          "It can be done in {show.puzzle.par.with_noun("breath", "breaths")}."
         }
       </p>
       if @is_unsaved {

@@ -1,18 +1,19 @@
 // Makes new towers, for when the program is over.
 import random
 import ./glass { Glass, Shape }
-import ./scenes { Scene, scenes }
+import ./puzzle { Puzzle }
+import ./scenes { scenes }
 import ./solver { shortest_aria }
 import ./tower { Tower }
 
 const revisions = 80
 
 // The scenes that an encore can start from.
-fn models() -> List<Scene> { scenes.filter(scene => 9 <= scene.tower.glasses.size <= 14) }
+fn models() -> List<Puzzle> { scenes.filter(scene => 9 <= scene.tower.glasses.size <= 14) }
 
 // The same number always gives the same tower. It starts as one from the program, whose glasses are
 // then swapped at random. A swap is kept only if the tower can still be cleared in a few breaths.
-pub fn compose(number: Int) -> Scene {
+pub fn compose(number: Int) -> Puzzle {
   var rng = random.new(number)
   choices = models()
   model = choices[rng.below(choices.size)]
@@ -28,7 +29,7 @@ pub fn compose(number: Int) -> Scene {
     }
   }
 
-  Scene {
+  Puzzle {
     title: "No. {number}",
     advice: "The house wants more. To challenge a friend to this tower, send them the page’s address.",
     par,

@@ -4,10 +4,10 @@ import ./sketch { sketch }
 
 test "an encore is a new tower that can be cleared in its par, and no sooner" {
   towers = Set.of(List.filled_by(12, number => {
-    scene = compose(number + 1)
-    expect 3 <= scene.par <= 5 and shortest_aria(scene.tower)?.size == scene.par
-    expect scene.tower.glasses.count(glass => glass.is_conductors) == 1
-    scene.tower
+    puzzle = compose(number + 1)
+    expect 3 <= puzzle.par <= 5 and shortest_aria(puzzle.tower)?.size == puzzle.par
+    expect puzzle.tower.glasses.count(glass => glass.is_conductors) == 1
+    puzzle.tower
   }))
 
   expect towers.size == 12 and not scenes.any(scene => towers.has(scene.tower))
@@ -17,9 +17,9 @@ test "an encore is a new tower that can be cleared in its par, and no sooner" {
 // other towers, so leave its answers alone. A new way of composing needs a new kind of address.
 
 test "encore 7 is the tower that it has always been" {
-  scene = compose(7)
-  expect scene.par == 5
-  expect scene.tower == sketch("""
+  puzzle = compose(7)
+  expect puzzle.par == 5
+  expect puzzle.tower == sketch("""
       g2          f1
     c3  c4      c3  c3
       c3          f3
@@ -28,9 +28,9 @@ test "encore 7 is the tower that it has always been" {
 }
 
 test "so is the encore with the highest number" {
-  scene = compose(4_294_967_295)
-  expect scene.par == 4
-  expect scene.tower == sketch("""
+  puzzle = compose(4_294_967_295)
+  expect puzzle.par == 4
+  expect puzzle.tower == sketch("""
         f2
       c4  g2
     g4* c2  c3
@@ -79,12 +79,12 @@ test "encores start from the same five towers" {
 fn fingerprint(last_number: Int) -> Text {
   var written = ""
   for number in 0..=last_number {
-    scene = compose(number)
-    for Glass { place, shape, measures, is_conductors } in scene.tower.glasses {
+    puzzle = compose(number)
+    for Glass { place, shape, measures, is_conductors } in puzzle.tower.glasses {
       written.add("{place.row} {place.column} {shape.capacity} {measures} {is_conductors}, ")
     }
 
-    written.add("par {scene.par}\n")
+    written.add("par {puzzle.par}\n")
   }
 
   codec.hex(sha256.sha256(written)[..8])

@@ -61,7 +61,7 @@ fn first_uncleared() -> Billing {
 
 fn first_uncleared_night(tour: Tour) -> Billing? {
   for night in 1..=nights_per_tour {
-    if save.roses(tour.scene(night)) == 0 { return :night(tour, night) }
+    if save.roses(tour.puzzle(night)) == 0 { return :night(tour, night) }
   }
 
   none

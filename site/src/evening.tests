@@ -105,7 +105,7 @@ test "each of the 150 addresses opens its own night" {
     tab.visit("/?tour={number}&night={night}")
     expect tab.is_visible("{title}, Night {night}")
     expect tags(tab)
-      == tour.scene(night).tower.glasses.map(glass => glass.pitch().label()).join(" ")
+      == tour.puzzle(night).tower.glasses.map(glass => glass.pitch().label()).join(" ")
   }
 }
 

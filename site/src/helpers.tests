@@ -46,7 +46,7 @@ pub fn sing(tab: BrowserTab, notes: Str) {
 
 // Sings the shortest way to clear a night, from its start.
 pub fn make_par(tab: BrowserTab, tour: Tour, night: Night) {
-  for note in shortest_aria(tour.scene(night).tower) else [] { sing(tab, note.label()) }
+  for note in shortest_aria(tour.puzzle(night).tower) else [] { sing(tab, note.label()) }
 }
 
 // Selectors and keys are several times as quick as labels, which matters to the drawn sessions.

@@ -3,6 +3,7 @@ import widgets/dialog
 import widgets/tabs
 import ./billing { Billing, SceneIndex, acts, scenes_per_act }
 import ./evening
+import ./puzzle { most_roses }
 import ./roses { Roses }
 import ./save
 import ./scenes { scenes }
@@ -66,18 +67,18 @@ view PartLabel(part: Part) {
     match part {
       :scenes => {
         "The Scenes "
-        <small>"{save.scene_roses} of {scenes.size * 3} roses"</small>
+        <small>"{save.scene_roses} of {scenes.size * most_roses} roses"</small>
       }
       :tour(tour) => {
         "{tour.title} "
-        <small>"{save.tour_roses(tour)} of {nights_per_tour * 3} roses"</small>
+        <small>"{save.tour_roses(tour)} of {nights_per_tour * most_roses} roses"</small>
       }
     }
   </span>
 }
 
 view Acts(on.choose: Billing) {
-  <p class="muted">"You have {save.scene_roses} of {scenes.size * 3} roses."</p>
+  <p class="muted">"You have {save.scene_roses} of {scenes.size * most_roses} roses."</p>
   <div class="acts">
     for number, act in acts key number {
       <div>
@@ -132,11 +133,11 @@ view Nights(tour: Tour, on.choose: Billing) {
   </p>
   <div class="nights" role="toolbar" aria-label="Nights" on.keydown={move_cursor(event)}>
     for night in 1..=nights_per_tour {
-      roses = save.roses(tour.scene(night))
+      roses = save.roses(tour.puzzle(night))
       <button
         id="night-{night}"
         class="plain entry"
-        aria-label="Night {night}, {roses} of 3 roses"
+        aria-label="Night {night}, {roses} of {most_roses} roses"
         aria-current={evening.now_playing == :night(tour, night)}
         tabindex={if night == @cursor { 0 } else { -1 }}
         on.focus={@cursor = night}

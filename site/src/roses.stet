@@ -1,4 +1,5 @@
-// The roses that a performance earns.
+// The drawings of roses. puzzle.stet says how many a win earns.
+import ./puzzle { most_roses }
 
 pub view Rose() {
   <svg class="rose" viewBox="0 0 24 36" aria-hidden="true">
@@ -15,7 +16,7 @@ pub view Rose() {
 }
 
 pub view Roses(count: Int) {
-  <span class="roses" role="img" aria-label="{count} of 3 roses">
-    for i in 0..3 { <span class.missed={i >= count}><Rose/></span> }
+  <span class="roses" role="img" aria-label="{count} of {most_roses} roses">
+    for i in 0..most_roses { <span class.missed={i >= count}><Rose/></span> }
   </span>
 }

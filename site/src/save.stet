@@ -10,7 +10,8 @@ import storage
 import ./backup
 import ./career { Career }
 import ./performance { Performance }
-import ./scenes { Scene, scenes }
+import ./puzzle { Puzzle }
+import ./scenes { scenes }
 import ./slot_writer { slot_writer }
 import ./tour { Tour, nights_per_tour }
 
@@ -28,28 +29,28 @@ live all_results = @in_storage.value.merged(@in_this_tab)
 // Until this is true, `all_results` may lack results that a kill took from the save.
 pub var has_tried_backup = false
 
-pub fn roses(scene: Scene) -> Int { @all_results.roses(scene) }
+pub fn roses(puzzle: Puzzle) -> Int { @all_results.roses(puzzle) }
 
 pub live scene_roses = scenes.sum(scene => roses(scene))
 
 pub fn tour_roses(tour: Tour) -> Int {
-  List.filled_by(nights_per_tour, i => roses(tour.scene(i + 1))).sum()
+  List.filled_by(nights_per_tour, i => roses(tour.puzzle(i + 1))).sum()
 }
 
 // Encores aren't kept, since there's no end to them.
-fn is_kept(scene: Scene) -> Bool {
-  scene.is_on_tour or scenes.any(other => other.title == scene.title)
+fn is_kept(puzzle: Puzzle) -> Bool {
+  puzzle.is_on_tour or scenes.any(other => other.title == puzzle.title)
 }
 
 // Whether the save should have this many roses for the tower, and has fewer.
-pub fn is_unsaved(scene: Scene, earned: Int) -> Bool {
-  is_kept(scene) and @in_storage.value.roses(scene) < earned
+pub fn is_unsaved(puzzle: Puzzle, earned: Int) -> Bool {
+  is_kept(puzzle) and @in_storage.value.roses(puzzle) < earned
 }
 
 // Saves the result if it's a win.
-pub fn record(scene: Scene, performance: Performance) {
-  if not performance.is_won() or not is_kept(scene) { return }
-  @in_this_tab.keep_win(scene, performance)
+pub fn record(puzzle: Puzzle, performance: Performance) {
+  if not performance.is_won() or not is_kept(puzzle) { return }
+  @in_this_tab.keep_win(puzzle, performance)
   write()
 }
 

@@ -1,14 +1,9 @@
-// The program: three acts of six towers each.
-import ./performance { Performance }
+// The eighteen scenes, in three acts of six.
+import ./puzzle { Puzzle }
 import ./sketch { sketch }
-import ./tower { Tower }
 
-// `par` is the fewest breaths that clear the tower. Players' results are saved by `title`, so a
-// scene that's renamed has to go on finding them under the old one (career.tests).
-pub data Scene { title: Text, advice: Text, par: Int, tower: Tower, is_on_tour: Bool = false }
-
-pub const scenes: List<Scene> = [
-  Scene {
+pub const scenes: List<Puzzle> = [
+  Puzzle {
     title: "Warming Up",
     advice: "Shatter every glass but the conductor’s, in the bow tie. Fuller glasses ring lower. Try singing E5.",
     par: 1,
@@ -18,7 +13,7 @@ pub const scenes: List<Scene> = [
       c3  c1  f1*
       """),
   },
-  Scene {
+  Puzzle {
     title: "First Things First",
     advice: "Order matters. Tap a glass to hear it, and to see where its drink would go.",
     par: 2,
@@ -28,7 +23,7 @@ pub const scenes: List<Scene> = [
       c1* g0  f1
       """),
   },
-  Scene {
+  Puzzle {
     title: "The Maestro’s Note",
     advice: "The conductor’s glass shares a note with another. Top his up before you sing it.",
     par: 3,
@@ -38,7 +33,7 @@ pub const scenes: List<Scene> = [
       f1  c0  f1*
       """),
   },
-  Scene {
+  Puzzle {
     title: "Out of Reach",
     advice: "An empty flute rings too high, even for her. Pour it a drink.",
     par: 3,
@@ -48,7 +43,7 @@ pub const scenes: List<Scene> = [
         f0  g2
       """),
   },
-  Scene {
+  Puzzle {
     title: "My Cup Runneth Over",
     advice: "A full glass can’t ring any lower. It passes the rest on down.",
     par: 3,
@@ -59,7 +54,7 @@ pub const scenes: List<Scene> = [
         g3  c3*
       """),
   },
-  Scene {
+  Puzzle {
     title: "Basso Profondo",
     advice: "A full goblet sinks below her range for good. Break it before it fills.",
     par: 3,
@@ -70,7 +65,7 @@ pub const scenes: List<Scene> = [
       f2  c1  g4  g2
       """),
   },
-  Scene {
+  Puzzle {
     title: "The Diamond",
     advice: "A note may be worth singing twice.",
     par: 4,
@@ -82,7 +77,7 @@ pub const scenes: List<Scene> = [
           c1
       """),
   },
-  Scene {
+  Puzzle {
     title: "Top Heavy",
     advice: "Everything runs to the middle, and the maestro is in the way.",
     par: 4,
@@ -93,7 +88,7 @@ pub const scenes: List<Scene> = [
             f0
       """),
   },
-  Scene {
+  Puzzle {
     title: "Duet",
     advice: "Two towers, and one voice. Make each breath count on both sides.",
     par: 4,
@@ -104,7 +99,7 @@ pub const scenes: List<Scene> = [
       f1  g1      c2* g2
       """),
   },
-  Scene {
+  Puzzle {
     title: "The Hourglass",
     advice: "The maestro won’t mind a full goblet, as long as it’s in one piece.",
     par: 3,
@@ -116,7 +111,7 @@ pub const scenes: List<Scene> = [
       c1  f1  c2  g0
       """),
   },
-  Scene {
+  Puzzle {
     title: "Brindisi",
     advice: "A drinking song. Raise the top glass first.",
     par: 4,
@@ -128,7 +123,7 @@ pub const scenes: List<Scene> = [
       c1  c2* g1  c1  c3
       """),
   },
-  Scene {
+  Puzzle {
     title: "The Wine Rack",
     advice: "Nothing here is as safe as it looks.",
     par: 5,
@@ -139,7 +134,7 @@ pub const scenes: List<Scene> = [
       c2  f1  g4  g2
       """),
   },
-  Scene {
+  Puzzle {
     title: "Coloratura",
     advice: "Long runs, from the top to the bottom.",
     par: 4,
@@ -152,7 +147,7 @@ pub const scenes: List<Scene> = [
       f2  g2  f1
       """),
   },
-  Scene {
+  Puzzle {
     title: "The Crown",
     advice: "Three points to start from, and only one is right.",
     par: 5,
@@ -163,7 +158,7 @@ pub const scenes: List<Scene> = [
         f3* f0  c1  g2
       """),
   },
-  Scene {
+  Puzzle {
     title: "The Chandelier",
     advice: "Every opera house must lose one eventually.",
     par: 5,
@@ -175,7 +170,7 @@ pub const scenes: List<Scene> = [
           g2  c1  f1
       """),
   },
-  Scene {
+  Puzzle {
     title: "Triumphal Arch",
     advice: "Six breaths, and none to waste.",
     par: 6,
@@ -188,7 +183,7 @@ pub const scenes: List<Scene> = [
       g1  c2      f1  c3
       """),
   },
-  Scene {
+  Puzzle {
     title: "The Mad Scene",
     advice: "Twenty glasses. Two breaths. She has been waiting all night for this.",
     par: 2,
@@ -201,7 +196,7 @@ pub const scenes: List<Scene> = [
       g2  f1  g1  f2  c1  c3
       """),
   },
-  Scene {
+  Puzzle {
     title: "Bring Down the House",
     advice: "It isn’t over until she sings.",
     par: 6,
@@ -215,20 +210,3 @@ pub const scenes: List<Scene> = [
       """),
   },
 ]
-
-// The audience throws three roses for par, two for one breath more, and one for any other win.
-pub fn Scene.roses_for(self, breaths: Int) -> Int {
-  claim result == if breaths <= @par { 3 } else if breaths == @par + 1 { 2 } else { 1 }
-
-  (3 - (breaths - @par)).clamp(1, 3)
-}
-
-// The breaths that a win is judged and saved by. On tour, one after a hint counts as over par.
-pub fn Scene.breaths_counted(self, win: Performance) -> Int {
-  // The hint costs the third rose and nothing more, and it's free unless she's on tour.
-  spec unaided = @roses_for(win.aria.size)
-  claim @roses_for(result)
-    == if @is_on_tour and win.is_prompted { min(unaided, 2) } else { unaided }
-
-  if @is_on_tour and win.is_prompted { max(win.aria.size, @par + 1) } else { win.aria.size }
-}

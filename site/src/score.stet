@@ -10,7 +10,7 @@ fn step_y(step: Int) -> Int { 38 - step * 4 }
 
 pub view Score() {
   live notes = show.performance.notes()
-  live par = show.scene.par
+  live par = show.puzzle.par
   live spacing = (last_x - first_x) / max(@par + 1, @notes.size)
 
   <figure class="score">

@@ -4,8 +4,9 @@ import ./bookmark { Bookmark }
 import ./glass { Glass, Place }
 import ./note { Note, vocal_range }
 import ./performance { Performance }
+import ./puzzle { Puzzle }
 import ./save
-import ./scenes { Scene, scenes }
+import ./scenes { scenes }
 import ./solver { Hint }
 import ./speakers { Speakers }
 import ./tower { Wave }
@@ -16,7 +17,7 @@ const pour_time = 600ms
 // Something that the player did which changed nothing, but which deserves an answer.
 pub type Remark = tapped(Glass) | warm_up(Note) | hint(Hint)
 
-pub var scene = scenes[0]
+pub var puzzle = scenes[0]
 pub var performance = Performance(scenes[0].tower)
 
 // The positions before each breath and each Start over on this tower, however many there have been.
@@ -44,7 +45,7 @@ pub live hinted_note: Note? = if @remark is some(:hint(:sing(aria))) { aria.firs
 pub live can_undo = @history.can_undo()
 pub live has_sung = not @performance.notes().is_empty()
 
-live own_bookmark = Bookmark(@scene, @performance, @has_heard_hint)
+live own_bookmark = Bookmark(@puzzle, @performance, @has_heard_hint)
 
 pub live standing = @performance.tower.glasses.filter(glass => {
   not (@wave is some(wave) and wave.broken.has(glass))
@@ -76,8 +77,8 @@ tested claim every glass in @performance.tower.glasses {
   @standing.has(glass) or glass.pitch() == @held_note
 }
 
-// The drink that's accounted for is this scene's, through Undo and changes of scene too.
-tested claim @performance.served == @scene.tower.in_glasses()
+// The drink that's accounted for is this puzzle's, through Undo and changes of tower too.
+tested claim @performance.served == @puzzle.tower.in_glasses()
 
 // Whatever she sings after a hint is marked, and nothing is marked without one.
 tested claim if @held_note is not none { @performance.is_prompted == @has_heard_hint }
@@ -101,7 +102,7 @@ pub fn chime(glass: Glass) { Speakers.play(:chime(glass.pitch().hertz)) }
 
 pub fn ask_for_hint() {
   if not @performance.can_sing() { return }
-  @remark = :hint(solver.hint(@scene.tower, @performance))
+  @remark = :hint(solver.hint(@puzzle.tower, @performance))
   @has_heard_hint = true
   keep_place()
 }
@@ -134,7 +135,7 @@ action hold(note: Note) {
     // A win is saved as its last glass bursts, since the player may leave before the drink lands.
     var landed = @performance
     landed.sustain()
-    save.record(@scene, landed)
+    save.record(@puzzle, landed)
 
     await sleep(pour_time)
     @performance = landed
@@ -182,19 +183,19 @@ pub fn start_over() {
   if @held_note is not none { take_back() }
   hush()
   if @has_sung { @history.record(@performance) }
-  @performance = Performance(@scene.tower)
+  @performance = Performance(@puzzle.tower)
   keep_place()
 }
 
 // Brings back the attempt that this tab has under way there, if any, and drops one on another
 // tower.
-pub fn open(take next: Scene) {
+pub fn open(take next: Puzzle) {
   hush()
-  @scene = next
-  @performance = Performance(@scene.tower)
+  @puzzle = next
+  @performance = Performance(@puzzle.tower)
   @history.clear()
   @has_heard_hint = false
-  if bookmark.load()?.resume(@scene) is some(attempt) {
+  if bookmark.load()?.resume(@puzzle) is some(attempt) {
     for before in attempt.earlier { @history.record(before) }
     @performance = attempt.now
     @has_heard_hint = attempt.has_heard_hint
@@ -211,6 +212,6 @@ task catch_up {
   loop {
     await Window.wait_for(["pagehide"])
     await Window.wait_for(["pageshow"])
-    if bookmark.load() != @own_bookmark { open(@scene) }
+    if bookmark.load() != @own_bookmark { open(@puzzle) }
   }
 }

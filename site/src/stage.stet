@@ -19,7 +19,7 @@ pub view Stage() {
     <div class="curtain right"></div>
     <div class="valance"></div>
     <div class="wing left"><Soprano note={show.sounding} is_triumphant={show.is_won}/></div>
-    <div class="center"><Stand key={show.scene.title}/></div>
+    <div class="center"><Stand key={show.puzzle.title}/></div>
     <div class="wing right"><Conductor mood={@mood}/></div>
     <Tally/>
     if show.is_won { <CurtainCall/> }

@@ -126,10 +126,10 @@ test "a small phone that's held sideways has the panel, and every glass takes a 
   set_time_limit(5m)
   width = each(568, 599)
   tab = open_at_size("/", width, 320, has_touch: true)
-  for (address, scene) in [("scene=18", scenes[17]), ("tour=3&night=40", Tour.world.scene(40))] {
+  for (address, puzzle) in [("scene=18", scenes[17]), ("tour=3&night=40", Tour.world.puzzle(40))] {
     tab.visit("/?{address}")
     expect_sideways_layout(tab, width, 320)
-    for glass in scene.tower.glasses {
+    for glass in puzzle.tower.glasses {
       target = css(glass_at(glass.place))
       tab.tap(target)
       expect tab.has_text(css(".tap"), tab.name_of(target))

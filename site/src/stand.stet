@@ -7,8 +7,8 @@ import ./spills { Retunings, Routes, Splash }
 import ./tower { Tower }
 
 pub view Stand() {
-  live width = layout.width(show.scene.tower)
-  live floor_y = layout.floor_y(show.scene.tower)
+  live width = layout.width(show.puzzle.tower)
+  live floor_y = layout.floor_y(show.puzzle.tower)
 
   <svg
     class="tower"
@@ -24,7 +24,7 @@ pub view Stand() {
       <path class="pole" d="M0 0 V{shelf_y(0) - @floor_y}"/>
       <path class="base" d="M-56 2 Q-8 -4 -4 -28 H4 Q8 -4 56 2 Q0 9 -56 2 Z"/>
     </g>
-    <Shelves tower={show.scene.tower}/>
+    <Shelves tower={show.puzzle.tower}/>
     if show.preview is some(wave) { <Routes wave={wave} floor_y={@floor_y}/> }
     for glass in show.standing key glass.place {
       <StandingGlass glass={glass}/>

@@ -19,7 +19,7 @@ live line: Text = match show.remark {
   some(:warm_up(note)) =>
     "No glass rings {note.label()}, so that was only a warm-up. It cost no breath."
   some(:hint(hint)) => "The prompter whispers, “{whisper(hint)}”"
-  none => story(show.performance) else show.scene.advice
+  none => story(show.performance) else show.puzzle.advice
 }
 
 live tap_line = show.tapped.map(glass => "{describe(glass)}{reach(glass.pitch())}.") else ""
@@ -42,7 +42,7 @@ fn whisper(hint: Hint) -> Text {
 fn next_note(notes: [Note]) -> Text {
   next = notes.first() else return "Take a bow."
   total = show.performance.aria.size + notes.size
-  if total <= show.scene.par { return "Sing {next.label()}." }
+  if total <= show.puzzle.par { return "Sing {next.label()}." }
   "{next.label()} leads to a finish in {total} breaths. For par, you’d have to undo."
 }
 

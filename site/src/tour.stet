@@ -1,5 +1,5 @@
 // The three tours, which have one tower a night.
-import ./scenes { Scene }
+import ./puzzle { Puzzle }
 import ./sketch { sketch }
 
 pub const nights_per_tour = 50
@@ -36,8 +36,8 @@ fn split_nights(file: Str) -> List<Text> {
 }
 
 // A night's results are saved by its title, as a scene's are, so it has to keep it (career.tests).
-pub fn Tour.scene(self, night: Night) -> Scene {
-  Scene {
+pub fn Tour.puzzle(self, night: Night) -> Puzzle {
+  Puzzle {
     title: "{@title}, Night {night}",
     advice: "Three roses are for solving it yourself. After a hint, a win earns two at most.",
     par: @par,
