@@ -30,7 +30,7 @@ view Page() {
     <header>
       <h1>"The Soprano " <em>"and the"</em> " Glasses"</h1>
       <h2>
-        <small class.wide-only={show.puzzle.is_on_tour}>{evening.now_playing.heading()}</small>
+        <small class.wide-only={show.puzzle.is_on_tour()}>{evening.now_playing.heading()}</small>
         <span>{show.puzzle.title}</span>
       </h2>
       <Menu/>
@@ -80,12 +80,12 @@ view Moves() {
     </button>
     <button
       disabled={not show.performance.can_sing()}
-      aria-describedby={if show.puzzle.is_on_tour { "price" } else { none }}
+      aria-describedby={if show.puzzle.is_on_tour() { "price" } else { none }}
       on.click={show.ask_for_hint()}
     >
       <Icon name={icons.lightbulb}/>"Hint"
     </button>
-    if show.puzzle.is_on_tour {
+    if show.puzzle.is_on_tour() {
       <small id="price">
         if show.has_heard_hint {
           "Hint taken: two roses at most"

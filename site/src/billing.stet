@@ -1,20 +1,18 @@
-// Which tower is on the stage, and what comes after it.
-import ./encore
-import ./puzzle { Puzzle }
-import ./scenes { scenes }
+// Which scene, night or encore a puzzle is, and what comes after it.
 import ./tour { Night, Tour, nights_per_tour }
 
 pub const acts: List<Text> = ["Act I", "Act II", "Act III"]
 pub const scenes_per_act = 6
+const scene_count = acts.size * scenes_per_act
 
-pub type SceneIndex = Int where 0 <= it < scenes.size
+pub type SceneIndex = Int where 0 <= it < scene_count
 
 pub type Billing = scene(SceneIndex) | night(Tour, Night) | encore(number: u32)
 
 // Reads the number in an address such as "?scene=3", which counts from 1.
 pub fn Billing.parse_scene(text: Str) -> Billing? {
   number = try text.to_int()
-  if 1 <= number <= scenes.size { :scene(number - 1) } else { none }
+  if 1 <= number <= scene_count { :scene(number - 1) } else { none }
 }
 
 pub fn Billing.parse_night(tour: Tour, text: Str) -> Billing? {
@@ -31,18 +29,10 @@ pub fn Billing.heading(self) -> Text {
   }
 }
 
-pub fn Billing.staged(self) -> Puzzle {
-  match self {
-    :scene(index) => scenes[index]
-    :night(tour, night) => tour.puzzle(night)
-    :encore(number) => encore.compose(number)
-  }
-}
-
 // Returns none after the last scene, the last night of the last tour, or an encore.
 pub fn Billing.next(self) -> Billing? {
   match self {
-    :scene(index) if index + 1 < scenes.size => :scene(index + 1)
+    :scene(index) if index + 1 < scene_count => :scene(index + 1)
     :night(tour, night) if night < nights_per_tour => :night(tour, night + 1)
     :night(tour, _) => :night(try Tour.all.get(Int(tour) + 1), 1)
     else => none

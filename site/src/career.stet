@@ -35,7 +35,9 @@ pub fn Career.keep_win(edit self, puzzle: Puzzle, win: Performance) {
   claim @roses(puzzle) == max(old @roses(puzzle), puzzle.roses_for(puzzle.breaths_counted(win)))
 
   // A win after a hint never earns a night's third rose.
-  claim if puzzle.is_on_tour and win.is_prompted and old @roses(puzzle) < 3 { @roses(puzzle) < 3 }
+  claim if puzzle.billing is :night(_, _) and win.is_prompted and old @roses(puzzle) < 3 {
+    @roses(puzzle) < 3
+  }
 
   // No other tower gains or loses a rose.
   claim every other: Puzzle {

@@ -1,5 +1,6 @@
 import test_tabs { css, open_tab }
 import ./helpers { Silence, shown_roses, sing, totals }
+import ./nights { night_puzzle }
 import ./save_helpers { return_with, save_of, save_text, saved_at_par, tour_at_par }
 import ./scenes { scenes }
 import ./speakers { Speakers }
@@ -12,7 +13,7 @@ test "no two scenes share a title, and so their roses" {
 }
 
 test "each night has its own key in a save, which is no scene's" {
-  nights = Tour.all.flat_map(tour => List.filled_by(50, i => tour.puzzle(i + 1)))
+  nights = Tour.all.flat_map(tour => List.filled_by(50, i => night_puzzle(tour, i + 1)))
   expect nights.map(night => (night.title, night.par))
     == tour_at_par(1) + tour_at_par(2) + tour_at_par(3)
   expect Set.of((scenes + nights).map(scene => scene.title)).size == 168

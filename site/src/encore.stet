@@ -13,7 +13,7 @@ fn models() -> List<Puzzle> { scenes.filter(scene => 9 <= scene.tower.glasses.si
 
 // The same number always gives the same tower. It starts as one from the program, whose glasses are
 // then swapped at random. A swap is kept only if the tower can still be cleared in a few breaths.
-pub fn compose(number: Int) -> Puzzle {
+pub fn compose(number: u32) -> Puzzle {
   var rng = random.new(number)
   choices = models()
   model = choices[rng.below(choices.size)]
@@ -30,6 +30,7 @@ pub fn compose(number: Int) -> Puzzle {
   }
 
   Puzzle {
+    billing: :encore(number),
     title: "No. {number}",
     advice: "The house wants more. To challenge a friend to this tower, send them the page’s address.",
     par,

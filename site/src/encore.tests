@@ -4,7 +4,7 @@ import ./sketch { sketch }
 
 test "an encore is a new tower that can be cleared in its par, and no sooner" {
   towers = Set.of(List.filled_by(12, number => {
-    puzzle = compose(number + 1)
+    puzzle = compose(u32(number + 1))
     expect 3 <= puzzle.par <= 5 and shortest_aria(puzzle.tower)?.size == puzzle.par
     expect puzzle.tower.glasses.count(glass => glass.is_conductors) == 1
     puzzle.tower
@@ -76,7 +76,7 @@ test "encores start from the same five towers" {
   ]
 }
 
-fn fingerprint(last_number: Int) -> Text {
+fn fingerprint(last_number: u32) -> Text {
   var written = ""
   for number in 0..=last_number {
     puzzle = compose(number)

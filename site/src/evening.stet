@@ -1,12 +1,15 @@
 // Moves from one tower to another. The address says which is on, so Back and links both work.
 import router
 import ./billing { Billing, encore_draws }
+import ./encore
+import ./nights { night_puzzle }
+import ./puzzle { Puzzle }
 import ./save
 import ./scenes { scenes }
 import ./show
 import ./tour { Tour, nights_per_tour }
 
-pub var now_playing = Billing.scene(0)
+pub live now_playing = show.puzzle.billing
 
 task follow_address {
   restart on router.url
@@ -16,8 +19,15 @@ task follow_address {
     return
   }
 
-  @now_playing = billing
-  show.open(billing.staged())
+  show.open(staged(billing))
+}
+
+fn staged(billing: Billing) -> Puzzle {
+  match billing {
+    :scene(index) => scenes[index]
+    :night(tour, night) => night_puzzle(tour, night)
+    :encore(number) => encore.compose(number)
+  }
 }
 
 // Goes to the first tower that isn't won, in this tour or anywhere. It goes at once, and looks
@@ -61,7 +71,7 @@ fn first_uncleared() -> Billing {
 
 fn first_uncleared_night(tour: Tour) -> Billing? {
   for night in 1..=nights_per_tour {
-    if save.roses(tour.puzzle(night)) == 0 { return :night(tour, night) }
+    if save.roses(night_puzzle(tour, night)) == 0 { return :night(tour, night) }
   }
 
   none

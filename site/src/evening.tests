@@ -105,7 +105,7 @@ test "each of the 150 addresses opens its own night" {
     tab.visit("/?tour={number}&night={night}")
     expect tab.is_visible("{title}, Night {night}")
     expect tags(tab)
-      == tour.puzzle(night).tower.glasses.map(glass => glass.pitch().label()).join(" ")
+      == night_puzzle(tour, night).tower.glasses.map(glass => glass.pitch().label()).join(" ")
   }
 }
 
@@ -200,4 +200,18 @@ test "scene 18 gives three roses for all its hints, and leads to the first tour"
   expect (save_text(tab) else "").contains(`"Bring Down the House":6`)
   tab.click("Go on tour")
   expect tab.address() == "/?tour=1&night={night}"
+}
+
+test "each scene and night, and an encore, is staged under its own billing" {
+  var count = 0
+  for first in [Billing.scene(0), :night(:provinces, 1), :encore(7)] {
+    var upcoming: Billing? = first
+    while upcoming is some(current) {
+      expect staged(current).billing == current
+      upcoming = current.next()
+      count += 1
+    }
+  }
+
+  expect count == scenes.size + 150 + 1
 }

@@ -2,6 +2,7 @@
 import test_tabs { BoundingBox, BrowserTab, css, open_blank_tab, wait }
 import ./glass { Place }
 import ./layout { move_to }
+import ./nights { night_puzzle }
 import ./scenes { scenes }
 import ./solver { shortest_aria }
 import ./speakers { Cue, Speakers }
@@ -46,7 +47,7 @@ pub fn sing(tab: BrowserTab, notes: Str) {
 
 // Sings the shortest way to clear a night, from its start.
 pub fn make_par(tab: BrowserTab, tour: Tour, night: Night) {
-  for note in shortest_aria(tour.puzzle(night).tower) else [] { sing(tab, note.label()) }
+  for note in shortest_aria(night_puzzle(tour, night).tower) else [] { sing(tab, note.label()) }
 }
 
 // Selectors and keys are several times as quick as labels, which matters to the drawn sessions.

@@ -3,6 +3,7 @@ import widgets/dialog
 import widgets/tabs
 import ./billing { Billing, SceneIndex, acts, scenes_per_act }
 import ./evening
+import ./nights { night_puzzle }
 import ./puzzle { most_roses }
 import ./roses { Roses }
 import ./save
@@ -133,7 +134,7 @@ view Nights(tour: Tour, on.choose: Billing) {
   </p>
   <div class="nights" role="toolbar" aria-label="Nights" on.keydown={move_cursor(event)}>
     for night in 1..=nights_per_tour {
-      roses = save.roses(tour.puzzle(night))
+      roses = save.roses(night_puzzle(tour, night))
       <button
         id="night-{night}"
         class="plain entry"

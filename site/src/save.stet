@@ -9,6 +9,7 @@
 import storage
 import ./backup
 import ./career { Career }
+import ./nights { night_puzzle }
 import ./performance { Performance }
 import ./puzzle { Puzzle }
 import ./scenes { scenes }
@@ -34,22 +35,17 @@ pub fn roses(puzzle: Puzzle) -> Int { @all_results.roses(puzzle) }
 pub live scene_roses = scenes.sum(scene => roses(scene))
 
 pub fn tour_roses(tour: Tour) -> Int {
-  List.filled_by(nights_per_tour, i => roses(tour.puzzle(i + 1))).sum()
-}
-
-// Encores aren't kept, since there's no end to them.
-fn is_kept(puzzle: Puzzle) -> Bool {
-  puzzle.is_on_tour or scenes.any(other => other.title == puzzle.title)
+  List.filled_by(nights_per_tour, i => roses(night_puzzle(tour, i + 1))).sum()
 }
 
 // Whether the save should have this many roses for the tower, and has fewer.
 pub fn is_unsaved(puzzle: Puzzle, earned: Int) -> Bool {
-  is_kept(puzzle) and @in_storage.value.roses(puzzle) < earned
+  puzzle.keeps_roses() and @in_storage.value.roses(puzzle) < earned
 }
 
 // Saves the result if it's a win.
 pub fn record(puzzle: Puzzle, performance: Performance) {
-  if not performance.is_won() or not is_kept(puzzle) { return }
+  if not performance.is_won() or not puzzle.keeps_roses() { return }
   @in_this_tab.keep_win(puzzle, performance)
   write()
 }

@@ -2,8 +2,10 @@
 import ./puzzle { Puzzle }
 import ./sketch { sketch }
 
+// A scene's billing is its index here, which is one less than the number in its address.
 pub const scenes: List<Puzzle> = [
   Puzzle {
+    billing: :scene(0),
     title: "Warming Up",
     advice: "Shatter every glass but the conductor’s, in the bow tie. Fuller glasses ring lower. Try singing E5.",
     par: 1,
@@ -14,6 +16,7 @@ pub const scenes: List<Puzzle> = [
       """),
   },
   Puzzle {
+    billing: :scene(1),
     title: "First Things First",
     advice: "Order matters. Tap a glass to hear it, and to see where its drink would go.",
     par: 2,
@@ -24,6 +27,7 @@ pub const scenes: List<Puzzle> = [
       """),
   },
   Puzzle {
+    billing: :scene(2),
     title: "The Maestro’s Note",
     advice: "The conductor’s glass shares a note with another. Top his up before you sing it.",
     par: 3,
@@ -34,6 +38,7 @@ pub const scenes: List<Puzzle> = [
       """),
   },
   Puzzle {
+    billing: :scene(3),
     title: "Out of Reach",
     advice: "An empty flute rings too high, even for her. Pour it a drink.",
     par: 3,
@@ -44,6 +49,7 @@ pub const scenes: List<Puzzle> = [
       """),
   },
   Puzzle {
+    billing: :scene(4),
     title: "My Cup Runneth Over",
     advice: "A full glass can’t ring any lower. It passes the rest on down.",
     par: 3,
@@ -55,6 +61,7 @@ pub const scenes: List<Puzzle> = [
       """),
   },
   Puzzle {
+    billing: :scene(5),
     title: "Basso Profondo",
     advice: "A full goblet sinks below her range for good. Break it before it fills.",
     par: 3,
@@ -66,6 +73,7 @@ pub const scenes: List<Puzzle> = [
       """),
   },
   Puzzle {
+    billing: :scene(6),
     title: "The Diamond",
     advice: "A note may be worth singing twice.",
     par: 4,
@@ -78,6 +86,7 @@ pub const scenes: List<Puzzle> = [
       """),
   },
   Puzzle {
+    billing: :scene(7),
     title: "Top Heavy",
     advice: "Everything runs to the middle, and the maestro is in the way.",
     par: 4,
@@ -89,6 +98,7 @@ pub const scenes: List<Puzzle> = [
       """),
   },
   Puzzle {
+    billing: :scene(8),
     title: "Duet",
     advice: "Two towers, and one voice. Make each breath count on both sides.",
     par: 4,
@@ -100,6 +110,7 @@ pub const scenes: List<Puzzle> = [
       """),
   },
   Puzzle {
+    billing: :scene(9),
     title: "The Hourglass",
     advice: "The maestro won’t mind a full goblet, as long as it’s in one piece.",
     par: 3,
@@ -112,6 +123,7 @@ pub const scenes: List<Puzzle> = [
       """),
   },
   Puzzle {
+    billing: :scene(10),
     title: "Brindisi",
     advice: "A drinking song. Raise the top glass first.",
     par: 4,
@@ -124,6 +136,7 @@ pub const scenes: List<Puzzle> = [
       """),
   },
   Puzzle {
+    billing: :scene(11),
     title: "The Wine Rack",
     advice: "Nothing here is as safe as it looks.",
     par: 5,
@@ -135,6 +148,7 @@ pub const scenes: List<Puzzle> = [
       """),
   },
   Puzzle {
+    billing: :scene(12),
     title: "Coloratura",
     advice: "Long runs, from the top to the bottom.",
     par: 4,
@@ -148,6 +162,7 @@ pub const scenes: List<Puzzle> = [
       """),
   },
   Puzzle {
+    billing: :scene(13),
     title: "The Crown",
     advice: "Three points to start from, and only one is right.",
     par: 5,
@@ -159,6 +174,7 @@ pub const scenes: List<Puzzle> = [
       """),
   },
   Puzzle {
+    billing: :scene(14),
     title: "The Chandelier",
     advice: "Every opera house must lose one eventually.",
     par: 5,
@@ -171,6 +187,7 @@ pub const scenes: List<Puzzle> = [
       """),
   },
   Puzzle {
+    billing: :scene(15),
     title: "Triumphal Arch",
     advice: "Six breaths, and none to waste.",
     par: 6,
@@ -184,6 +201,7 @@ pub const scenes: List<Puzzle> = [
       """),
   },
   Puzzle {
+    billing: :scene(16),
     title: "The Mad Scene",
     advice: "Twenty glasses. Two breaths. She has been waiting all night for this.",
     par: 2,
@@ -197,6 +215,7 @@ pub const scenes: List<Puzzle> = [
       """),
   },
   Puzzle {
+    billing: :scene(17),
     title: "Bring Down the House",
     advice: "It isn’t over until she sings.",
     par: 6,

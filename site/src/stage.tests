@@ -4,6 +4,7 @@ import ./helpers {
   Silence, glass_at, is_above, is_within, is_within_width, open_at_size, screen, shown_roses, sing,
   unsaved,
 }
+import ./nights { night_puzzle }
 import ./scenes { scenes }
 import ./speakers { Speakers }
 import ./tour { Tour }
@@ -126,7 +127,10 @@ test "a small phone that's held sideways has the panel, and every glass takes a 
   set_time_limit(5m)
   width = each(568, 599)
   tab = open_at_size("/", width, 320, has_touch: true)
-  for (address, puzzle) in [("scene=18", scenes[17]), ("tour=3&night=40", Tour.world.puzzle(40))] {
+  for (address, puzzle) in [
+    ("scene=18", scenes[17]),
+    ("tour=3&night=40", night_puzzle(Tour.world, 40)),
+  ] {
     tab.visit("/?{address}")
     expect_sideways_layout(tab, width, 320)
     for glass in puzzle.tower.glasses {

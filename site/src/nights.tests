@@ -13,7 +13,7 @@ table Promise | tour: Tour | fewest_glasses: Int | most_glasses: Int | par: Int 
   world       | :world     | 17                  | 21                | 5        | 5
 }
 
-fn towers(tour: Tour) -> List<Tower> { List.filled_by(50, i => tour.puzzle(i + 1).tower) }
+fn towers(tour: Tour) -> List<Tower> { List.filled_by(50, i => night_puzzle(tour, i + 1).tower) }
 
 // Tries every sequence of up to this many breaths. For each that wins, it gives each breath's
 // waves.
@@ -40,7 +40,7 @@ test "just one sequence makes a night's par, none is shorter, and it has the pro
   promised = each(Promise.provinces, :capitals, :world)
   par = promised.par
   for night in 1..=50 {
-    puzzle = promised.tour.puzzle(night)
+    puzzle = night_puzzle(promised.tour, night)
     wins = wins_within(Performance(puzzle.tower), par)
     expect puzzle.par == par and wins.size == 1 and wins[0].size == par
     expect wins[0].any(waves => waves >= promised.waves) and wins[0].sum() >= 2 * par
