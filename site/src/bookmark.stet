@@ -1,4 +1,4 @@
-// What it takes to find a player's place again.
+// What a tab keeps so that a reload can bring back the attempt that's under way.
 import json { Json }
 import ./note { Note, vocal_range }
 import ./performance { Performance }

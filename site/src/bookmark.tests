@@ -135,7 +135,7 @@ test "an attempt that Undo took back from Start over is under way again" with te
   expect staff(tab) == "Sung so far: C5, D5"
 }
 
-test "each tab has its own place, which it loses by going to another tower" with test_tabs {
+test "each tab has its own bookmark, which it loses by going to another tower" with test_tabs {
   first = open_tab("/?scene=14")
   opening = position(first)
   sing(first, "F5")
@@ -162,7 +162,7 @@ test "the bare address finds the attempt on the tower that it leads to" with tes
   expect tab.address() == "/?scene=1" and staff(tab) == "Sung so far: A5"
 }
 
-test "once the browser won't keep the place, a reload opens the tower afresh" with test_tabs {
+test "once the browser won't keep the bookmark, a reload opens the tower afresh" with test_tabs {
   tab = open_blank_tab()
   tab.set_storage_full(each(true, false))
   tab.visit("/?scene=18")

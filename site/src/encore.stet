@@ -1,4 +1,4 @@
-// Makes new towers, for when the program is over.
+// Makes encores, which are new towers that can be played at any time, without end.
 import random
 import ./glass { Glass, Shape }
 import ./puzzle { Puzzle }
@@ -11,7 +11,7 @@ const revisions = 80
 // The scenes that an encore can start from.
 fn models() -> List<Puzzle> { scenes.filter(scene => 9 <= scene.tower.glasses.size <= 14) }
 
-// The same number always gives the same tower. It starts as one from the program, whose glasses are
+// The same number always gives the same tower. It starts as one of the scenes, whose glasses are
 // then swapped at random. A swap is kept only if the tower can still be cleared in a few breaths.
 pub fn compose(number: u32) -> Puzzle {
   var rng = random.new(number)

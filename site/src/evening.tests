@@ -6,7 +6,7 @@ import ./speakers { Cue, Speakers }
 
 with test_tabs, Speakers = Silence {}
 
-test "the whole program can be played through, for every rose" {
+test "all the scenes can be played through, for every rose" {
   set_time_limit(120s)
   tab = open_tab("/")
   for index, scene in scenes {

@@ -16,7 +16,7 @@ view Key(note: Note) {
     class="plain key note-{note.name}"
     aria-label="Sing {note.label()}"
     class.held={show.held_note == note}
-    class.hinted={show.hinted_note == note}
+    class.hinted={show.suggested_note == note}
     aria-disabled={not show.performance.can_sing()}
     on.pointerenter={show.consider(note)}
     on.pointerleave={show.consider(none)}

@@ -9,13 +9,13 @@ pub type Outcome = unfinished | cleared | disgraced | drowned
 pub data Breath { note: Note, shattered: Int = 0 }
 
 // `held` is the breath that she's singing now, and `aria` has those that are over. `served` is how
-// much drink there was to begin with. `is_prompted` says that she sang some of it after a hint.
+// much drink there was to begin with. `is_after_hint` says that she sang some of it after a hint.
 pub type Performance {
   pub readonly tower: Tower,
   pub readonly served: Int,
   pub readonly aria: List<Breath> = [],
   pub readonly held: Breath? = none,
-  pub readonly is_prompted: Bool = false,
+  pub readonly is_after_hint: Bool = false,
 }
   // Every measure is in a glass or on the floor.
   claim @tower.all_drink() == @served
@@ -24,19 +24,22 @@ pub type Performance {
   // No method can make up for lost drink by changing what was served.
   claim every method { @served == old @served }
   // Nor can one forget a hint.
-  claim every method { @is_prompted or not old @is_prompted }
+  claim every method { @is_after_hint or not old @is_after_hint }
 
 pub fn Performance.new(tower: Tower) -> Performance {
   claim result.tower == tower and result.aria.is_empty() and result.held is none
-  claim not result.is_prompted
+  claim not result.is_after_hint
 
   Performance { tower, served: tower.in_glasses() + tower.floor }
 }
 
-pub fn Performance.mark_prompted(edit self) {
-  claim @is_prompted and identical(@tower, old @tower) and @aria == old @aria and @held == old @held
+pub fn Performance.mark_after_hint(edit self) {
+  claim @is_after_hint
+    and identical(@tower, old @tower)
+    and @aria == old @aria
+    and @held == old @held
 
-  @is_prompted = true
+  @is_after_hint = true
 }
 
 pub fn Performance.outcome(self) -> Outcome {

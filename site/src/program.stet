@@ -1,4 +1,4 @@
-// The list of scenes and nights, any of which can be played.
+// The Program, a booklet that lists the scenes and the nights, any of which can be played.
 import widgets/dialog
 import widgets/tabs
 import ./billing { Billing, SceneIndex, acts, scenes_per_act }

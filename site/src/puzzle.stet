@@ -26,7 +26,7 @@ pub fn Puzzle.breaths_counted(self, win: Performance) -> Int {
   // The hint costs the third rose and nothing more, and it's free unless she's on tour.
   spec unaided = @roses_for(win.aria.size)
   claim @roses_for(result)
-    == if @billing is :night(_, _) and win.is_prompted { min(unaided, 2) } else { unaided }
+    == if @billing is :night(_, _) and win.is_after_hint { min(unaided, 2) } else { unaided }
 
-  if @is_on_tour() and win.is_prompted { max(win.aria.size, @par + 1) } else { win.aria.size }
+  if @is_on_tour() and win.is_after_hint { max(win.aria.size, @par + 1) } else { win.aria.size }
 }

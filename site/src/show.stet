@@ -41,7 +41,14 @@ var considered: Note? = none
 
 pub live held_note = @performance.held?.note
 pub live is_won = @performance.is_won()
-pub live hinted_note: Note? = if @remark is some(:hint(:sing(aria))) { aria.first() } else { none }
+
+// The note that the prompter has just told her to sing, whose key is marked.
+pub live suggested_note: Note? = if @remark is some(:hint(:sing(aria))) {
+  aria.first()
+} else {
+  none
+}
+
 pub live can_undo = @history.can_undo()
 pub live has_sung = not @performance.notes().is_empty()
 
@@ -81,8 +88,8 @@ tested claim every glass in @performance.tower.glasses {
 tested claim @performance.served == @puzzle.tower.in_glasses()
 
 // Whatever she sings after a hint is marked, and nothing is marked without one.
-tested claim if @held_note is not none { @performance.is_prompted == @has_heard_hint }
-tested claim @has_heard_hint or not @performance.is_prompted
+tested claim if @held_note is not none { @performance.is_after_hint == @has_heard_hint }
+tested claim @has_heard_hint or not @performance.is_after_hint
 
 // Neither Undo nor Start over leaves her stranded in the middle of a breath.
 tested claim hold.running == (@held_note is not none)
@@ -104,7 +111,7 @@ pub fn ask_for_hint() {
   if not @performance.can_sing() { return }
   @remark = :hint(solver.hint(@puzzle.tower, @performance))
   @has_heard_hint = true
-  keep_place()
+  save_bookmark()
 }
 
 pub fn sing(note: Note) {
@@ -116,7 +123,7 @@ pub fn sing(note: Note) {
   before = @performance
   if @performance.begin(note) {
     @history.record(before)
-    if @has_heard_hint { @performance.mark_prompted() }
+    if @has_heard_hint { @performance.mark_after_hint() }
     hold(note)
   } else {
     warm_up(note)
@@ -141,7 +148,7 @@ action hold(note: Note) {
     @performance = landed
   }
 
-  keep_place()
+  save_bookmark()
   rest()
   match @performance.outcome() {
     :unfinished => {}
@@ -175,7 +182,7 @@ pub fn take_back() {
   if not @can_undo { return }
   hush()
   @history.undo(edit @performance)
-  keep_place()
+  save_bookmark()
 }
 
 pub fn start_over() {
@@ -184,7 +191,7 @@ pub fn start_over() {
   hush()
   if @has_sung { @history.record(@performance) }
   @performance = Performance(@puzzle.tower)
-  keep_place()
+  save_bookmark()
 }
 
 // Brings back the attempt that this tab has under way there, if any, and drops one on another
@@ -201,11 +208,11 @@ pub fn open(take next: Puzzle) {
     @has_heard_hint = attempt.has_heard_hint
   }
 
-  keep_place()
+  save_bookmark()
 }
 
 // A phone may give no warning before it discards the page, so this follows every change.
-fn keep_place() { bookmark.save(@own_bookmark) }
+fn save_bookmark() { bookmark.save(@own_bookmark) }
 
 // Back can wake this page just as it was left, though the tab has been to another tower since.
 task catch_up {
