@@ -1,4 +1,5 @@
 @import "stet/look";
+@import "./screens.css";
 
 @palette { color: #e0b04f; gray: warm }
 

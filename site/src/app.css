@@ -12,8 +12,9 @@ h2 { display: flex; flex-wrap: wrap; align-items: baseline; gap: 0 0.7rem; margi
 h2 small { color: var(--faded); font-size: 0.9rem; font-weight: 400; }
 nav { display: flex; justify-content: end; }
 
+/* The surtitle lies over the stage, in the room that's kept for it (screens.css). */
 main > :global(.stage), .news { grid-area: 2 / 1; }
-.news { z-index: 1; place-self: start center; padding: 0.9rem 0.5rem 0; }
+.news { z-index: 1; place-self: start center; padding: var(--surtitle-top) 0.5rem 0; }
 
 footer {
   display: grid;
@@ -29,37 +30,3 @@ footer {
 .moves button { flex-direction: column; gap: 0.2rem; min-width: 4.5rem; height: auto; padding: 0.6rem 0.5rem; }
 .moves button:not(.primary) { background: #ffffff17; }
 .moves button:not(.primary):enabled:hover { background: #ffffff2b; }
-
-@media (max-width: 900px), (max-height: 520px) {
-  header { grid-template-columns: 1fr auto; padding: 0.4rem 0.25rem 0.4rem 0.75rem; }
-  h1 { font-size: 0.95rem; }
-  h2 { grid-row: 2; gap: 0 0.4rem; font-size: 0.95rem; }
-  h2 small { font-size: 0.75rem; }
-  nav { grid-area: 1 / 2 / 3; }
-  footer { grid-template-columns: 1fr auto; column-gap: 0.25rem; padding: 0.5rem; }
-  footer:has(#price) { row-gap: 0.5rem; padding-bottom: 0.15rem; }
-  footer :global(.keyboard) { grid-area: 1 / 1 / 2 / 3; }
-  .moves button { min-width: 3.25rem; padding: 0.4rem; font-size: 0.8rem; }
-}
-
-@media (max-width: 700px), (max-height: 520px) {
-  .news { padding: 0.4rem 0.25rem 0; }
-}
-
-/* On a phone that's turned sideways, the surtitle and the controls go beside the stage. */
-@media (max-height: 520px) and (min-width: 568px) {
-  main { grid-template: auto minmax(4.5rem, 1fr) auto / minmax(0, 1fr) 21rem; }
-  main > :global(.stage) { grid-area: 1 / 1 / 4; }
-  .news { grid-area: 2 / 2; align-self: center; padding: 0 0.5rem; }
-}
-
-@media (min-height: 320px) and (max-height: 520px) and (min-width: 568px) {
-  header { grid-template-columns: 1fr; justify-items: center; }
-  h2, nav { grid-area: auto; }
-}
-
-/* On the lowest screens, the menu stays beside the titles, to leave room for the surtitle. */
-@media (max-height: 319px) {
-  header { padding-block: 0.2rem; }
-  header .wide-only { display: none; }
-}

@@ -1,4 +1,4 @@
-.curtain-call { position: absolute; inset: 0; display: grid; place-items: start center; padding-top: 5rem; pointer-events: none; }
+.curtain-call { position: absolute; inset: 0; display: grid; place-items: start center; padding-top: var(--review-top); pointer-events: none; }
 
 .review {
   z-index: 2;
@@ -18,26 +18,13 @@
 h2 { margin: 0; color: var(--gold); font-size: 2.3rem; font-style: italic; }
 p { max-width: 17rem; margin: 0 0 0.5rem; text-align: center; text-wrap: balance; }
 #unsaved { margin-top: -0.4rem; color: #ffb4a8; font-size: 0.85rem; line-height: 1.25; }
+/* That sentence makes the review taller, so it gives up padding to fit the smallest stage. */
 .review:has(#unsaved) { padding-block: 0.5rem 0.7rem; }
 
 .thrown { position: absolute; font-size: clamp(1.1rem, 2.4vw, 2rem); rotate: var(--turn); animation: fall 1.1s ease-in both; }
 
 @keyframes appear { from { opacity: 0; } }
 @keyframes fall { from { translate: 6rem -100vh; rotate: -300deg; } }
-
-@media (max-height: 520px) {
-  .curtain-call { padding-top: 4rem; }
-  .review { padding: 0.5rem 0.5rem 0.7rem; font-size: 0.9rem; text-align: center; }
-  .review :global(.roses) { font-size: 1.4rem; }
-  h2 { font-size: 1.6rem; }
-}
-
-/* Sideways, the surtitle is beside the stage, so the review can have its room. */
-@media (max-height: 520px) and (min-width: 568px) {
-  .curtain-call { place-items: center; padding-top: 0; }
-  .row { flex-wrap: nowrap; }
-  button { padding-inline: 0.5rem; }
-}
 
 @media (prefers-reduced-motion: reduce) {
   .thrown { animation: none; }

@@ -34,11 +34,3 @@
   background: var(--night);
   clip-path: polygon(0 0, 50% 35%, 100% 0, 100% 100%, 50% 65%, 0 100%);
 }
-
-@media (max-width: 700px), (max-height: 700px) {
-  .key { height: 4rem; }
-  .name { padding: 0; font-size: 1.2rem; }
-  .dots { gap: 2px; padding-top: 0.4rem; }
-  .dots i { width: 7px; height: 7px; }
-  .dots .conductors { width: 16px; }
-}

@@ -19,12 +19,3 @@ h3 { margin: 0 0 0.4rem; padding: 0 0.5rem 0.4rem; border-bottom: 1px solid var(
 .nights { display: grid; grid-template-columns: repeat(5, minmax(0, 1fr)); gap: 3px; }
 .nights .entry { justify-content: space-between; padding: 0.25rem 0.7rem; }
 .nights .entry:not(:hover, [aria-current="true"]) { background: #ffffff08; }
-
-@media (max-width: 860px) {
-  .nights .entry { flex-direction: column; justify-content: center; gap: 0; min-height: 2.75rem; padding: 0.2rem 0; }
-  .nights :global(.roses) { font-size: 0.75rem; }
-}
-
-@media (max-width: 560px) {
-  .parts :global([role="tablist"]) { grid-template-columns: repeat(2, 1fr); }
-}

@@ -7,8 +7,3 @@ b { color: var(--ivory); }
 .bar, .clef { fill: none; stroke: var(--gold); stroke-width: 2; stroke-linecap: round; }
 .unsung { fill: var(--night); stroke: var(--faded); stroke-dasharray: 2 2; }
 .notehead { fill: var(--note); stroke: var(--note); stroke-width: 1.5; }
-
-@media (max-width: 900px), (max-height: 520px) {
-  svg { height: 2.5rem; }
-  figcaption { font-size: 0.95rem; }
-}

@@ -3,7 +3,7 @@
   position: relative;
   display: grid;
   grid-template:
-    ". . ." 4.5rem
+    ". . ." var(--surtitle-room)
     "left center right" minmax(0, 1fr)
     "tally tally tally" 2.75rem
     / min(25%, 42vh) min(44%, 70vh) min(25%, 42vh);
@@ -55,38 +55,3 @@
 
 .tally { z-index: 1; text-shadow: 0 0 3px black; grid-area: tally; place-self: end center; margin: 0 0 0.4rem; color: #e7cfb0; font-size: 0.82rem; }
 .tally span { white-space: nowrap; }
-
-@media (orientation: portrait) {
-  .stage { grid-template-columns: 17% 64% 17%; }
-}
-
-/* On a phone the tower takes the whole width, and the cast stands in front of it. */
-@media (max-width: 700px), (max-height: 520px) {
-  .stage {
-    grid-template:
-      ". . ." 4.75rem
-      "center center center" minmax(0, 1fr)
-      "left tally right" 4rem
-      / 4.5rem minmax(0, 1fr) 4.5rem;
-  }
-
-  .boards { height: 5.25rem; }
-  .curtain, .curtain.right { bottom: 4.5rem; width: 9%; }
-  .wing :global(svg) { bottom: 0.3rem; max-height: 120%; }
-  .tally { max-width: 11rem; font-size: 0.75rem; text-align: center; }
-}
-
-/* Sideways, the surtitle is beside the stage, so the tower takes its row too. */
-@media (max-height: 520px) and (min-width: 568px) {
-  /* On the narrowest stage, the cast steps aside for the tally. */
-  .stage {
-    --wing: clamp(2.5rem, 100% - 12rem, 4.5rem);
-    grid-template-rows: 0.5rem minmax(0, 1fr) 3.25rem;
-    grid-template-columns: var(--wing) minmax(0, 1fr) var(--wing);
-  }
-
-  .valance { height: 0.9rem; background-size: 4rem 100%; }
-  .boards { height: 4.5rem; }
-  .curtain, .curtain.right { bottom: 3.75rem; }
-  .wing :global(svg) { max-height: 100%; }
-}

@@ -16,9 +16,3 @@ p { margin: 0; text-wrap: inherit; }
 /* The news and a tap have to share the row that's kept for them, so that the tower never moves. */
 .both { padding-block: 0.3rem; font-size: 1.05rem; }
 .both .tap { color: white; }
-
-/* Here that row has to take three lines of advice, or two of news and two of a tap. */
-@media (max-width: 700px), (max-height: 520px) {
-  .surtitle { padding: 0.35rem 0.5rem; font-size: 0.98rem; line-height: 1.15; }
-  .both { padding-block: 0.2rem; font-size: 0.82rem; }
-}
